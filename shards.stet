@@ -1,0 +1,1 @@
+// Reed-Solomon parity across buffers that the caller owns.
