@@ -1,0 +1,25 @@
+// Works out one shard from others. At each offset in a stripe, shard i holds the value at i of a
+// polynomial that has as many coefficients as there are data shards. Any that many values fix the
+// polynomial, so computing parity and rebuilding are the same job, and need no matrix inversion.
+
+import ./field
+
+// Returns a row for each target, with a weight for each source. A polynomial's value at the target
+// is the sum of its values at the sources, each times its weight. The sources must all differ, and
+// none may be a target.
+//
+// This is Lagrange's formula, worked in logarithms.
+pub fn weights(sources: [u8], targets: [u8]) -> List<List<u8>> {
+  denominators = sources.map(source => log_of_differences(sources, source))
+  targets.map(target => {
+    numerator = log_of_differences(sources, target)
+    List.filled_by(sources.size, j => {
+      field.power(numerator - field.logarithm(target ^ sources[j]) - denominators[j])
+    })
+  })
+}
+
+// The logarithm of the product of x's differences from the points, apart from x itself.
+fn log_of_differences(points: [u8], x: u8) -> Int {
+  points.sum(point => Int(field.logarithm(x ^ point)))
+}

@@ -1,0 +1,22 @@
+// A slow, plain Reed-Solomon code for the tests to compare with. It calls none of the library.
+
+// Multiplies two polynomials over GF(2), and then takes the remainder by 0x11d.
+pub fn product(a: u8, b: u8) -> u8 {
+  var wide: u16 = 0
+  for bit in 0..8 {
+    if (b >> bit) & 1 == 1 { wide ^= u16(a) << bit }
+  }
+
+  for bit in reverse 8..15 {
+    if (wide >> bit) & 1 == 1 { wide ^= u16(0x11d) << (bit - 8) }
+  }
+
+  u8(wide)
+}
+
+// The value at x of a polynomial, whose constant term comes first.
+pub fn evaluate(coefficients: [u8], x: u8) -> u8 {
+  var value: u8 = 0
+  for coefficient in reverse coefficients { value = product(value, x) ^ coefficient }
+  value
+}
