@@ -1,5 +1,7 @@
 // A slow, plain Reed-Solomon code for the tests to compare with. It calls none of the library.
 
+import random
+
 // Multiplies two polynomials over GF(2), and then takes the remainder by 0x11d.
 pub fn product(a: u8, b: u8) -> u8 {
   var wide: u16 = 0
@@ -19,4 +21,10 @@ pub fn evaluate(coefficients: [u8], x: u8) -> u8 {
   var value: u8 = 0
   for coefficient in reverse coefficients { value = product(value, x) ^ coefficient }
   value
+}
+
+pub fn random_bytes(edit rng: random.Rng, size: Size) -> List<u8> {
+  var bytes = List<u8>()
+  for _ in 0..size { bytes.push(u8(rng.below(256))) }
+  bytes
 }

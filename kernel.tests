@@ -1,0 +1,57 @@
+import random
+import ./model { random_bytes }
+
+fn plain_combine(sources: [[u8]], offset: Size, row: [u8], mode: Mode, edit out: [u8]) {
+  for at in 0..out.size {
+    if mode is :replace { out[at] = 0 }
+    for j, source in sources { out[at] ^= model.product(row[j], source[offset + at]) }
+  }
+}
+
+fn agrees_with_plain(
+  seed: Int,
+  source_count: Size,
+  row_count: Size,
+  offset: Size,
+  size: Size,
+  mode: Mode,
+) -> Bool {
+  var rng = random.new(seed)
+  shards = List.filled_by(source_count, _ => random_bytes(edit rng, offset + size))
+  sources = shards.map(shard => shard[..])
+  rows = List.filled_by(row_count, _ => random_bytes(edit rng, source_count))
+  var out = List.filled_by(4, _ => random_bytes(edit rng, size)), expected = copy out
+
+  for i, row in rows { plain_combine(sources, offset, row, mode, edit expected[i]) }
+  combine(sources, offset, rows, mode, edit out[0], edit out[1], edit out[2], edit out[3])
+  out == expected
+}
+
+test "sizes around the end of a block" {
+  size = each(0, 1, 63, 64, 65, 127, 128, 129)
+  expect agrees_with_plain(1, 3, each(1..=4), each(0, 5), size, each(Mode.all))
+}
+
+test "the most sources" { expect agrees_with_plain(2, 256, 4, 0, 65, :replace) }
+
+test "any shape" (seed: u32, sources: u8, rows: u8, offset: u8, size: u8, mode: Mode) {
+  expect agrees_with_plain(seed, sources % 12, 1 + rows % 4, offset, size, mode)
+}
+
+test "every weight times every byte" {
+  bytes = List.filled_by(256, i => u8(i))
+  var out = List.filled(4, bytes)
+  for weight in bytes {
+    combine(
+      [bytes[..]],
+      0,
+      [[weight]],
+      :replace,
+      edit out[0],
+      edit out[1],
+      edit out[2],
+      edit out[3],
+    )
+    expect out[0] == bytes.map(byte => model.product(weight, byte))
+  }
+}
