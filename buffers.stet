@@ -1,0 +1,54 @@
+// Checks the caller's buffers, from their addresses and sizes alone.
+
+import ./problem { Count, Pair, Problem }
+
+// Where a buffer is in the caller's memory.
+pub data Span { address: u64, size: Size }
+
+// No byte is in two of the buffers.
+pub spec fn are_apart(buffers: [Span]) -> Bool {
+  every j in 0..buffers.size {
+    every i in 0..j { not share_a_byte(buffers[i], buffers[j]) }
+  }
+}
+
+spec fn share_a_byte(a: Span, b: Span) -> Bool {
+  max(a.address, b.address) < min(a.address + a.size, b.address + b.size)
+}
+
+// Fails unless there are `needed` buffers, and none overlaps another.
+pub fn check(buffers: [Span], needed: Size) fails Problem {
+  claim succeeds == (buffers.size == needed and are_apart(buffers))
+
+  if buffers.size != needed {
+    fail :wrong_buffer_count(Count { given: buffers.size, needed })
+  }
+
+  for second in 0..buffers.size {
+    for first in 0..second {
+      if starts_in(buffers[first], buffers[second]) or starts_in(buffers[second], buffers[first]) {
+        fail :overlap(Pair { first, second })
+      }
+    }
+  }
+}
+
+fn starts_in(inner: Span, outer: Span) -> Bool {
+  inner.size > 0 and inner.address >= outer.address and inner.address - outer.address < outer.size
+}
+
+// Returns the size of the buffers at the positions `used`, and fails if they differ.
+pub fn common_size(buffers: [Span], used: [Size]) -> Size fails Problem {
+  require used.all(at => at < buffers.size)
+  claim succeeds == every at in used { buffers[at].size == buffers[used[0]].size }
+  claim if succeeds {
+    every at in used { buffers[at].size == result }
+  }
+
+  first = used.first() else return 0
+  for second in used {
+    if buffers[second].size != buffers[first].size { fail :sizes_differ(Pair { first, second }) }
+  }
+
+  buffers[first].size
+}
