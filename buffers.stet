@@ -39,7 +39,6 @@ fn starts_in(inner: Span, outer: Span) -> Bool {
 
 // Returns the size of the buffers at the positions `used`, and fails if they differ.
 pub fn common_size(buffers: [Span], used: [Size]) -> Size fails Problem {
-  require used.all(at => at < buffers.size)
   claim succeeds == every at in used { buffers[at].size == buffers[used[0]].size }
   claim if succeeds {
     every at in used { buffers[at].size == result }

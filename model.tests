@@ -28,3 +28,10 @@ pub fn random_bytes(edit rng: random.Rng, size: Size) -> List<u8> {
   for _ in 0..size { bytes.push(u8(rng.below(256))) }
   bytes
 }
+
+// Makes a valid stripe straight from the definition, with a random polynomial at each offset.
+pub fn random_stripe(seed: Int, data_shards: Size, total: Size, size: Size) -> List<List<u8>> {
+  var rng = random.new(seed)
+  polynomials = List.filled_by(size, _ => random_bytes(edit rng, data_shards))
+  List.filled_by(total, shard => polynomials.map(polynomial => evaluate(polynomial, u8(shard))))
+}

@@ -1,1 +1,4 @@
-// Reed-Solomon parity across buffers that the caller owns.
+// Reed-Solomon parity across buffers that the caller owns. This file gathers the exports that the
+// Go package in go/ calls.
+
+import ./plan

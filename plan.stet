@@ -1,0 +1,62 @@
+// A call that writes has two stages. Making a Plan does all the checking, and is given only the
+// buffers' addresses and sizes, so a refusal can't change a byte. Running the plan can't fail.
+
+import ./buffers { Span }
+import ./interpolation
+import ./kernel { Mode, outputs_per_pass }
+import ./layout { Layout }
+import ./problem { Problem }
+
+// About how many bytes of the sources stay in a core's cache from one pass to the next.
+const cache_size = 512 * 1024
+const page_size = 4096
+
+// What to read and what to write. Sources and targets are positions among the call's buffers.
+pub data Plan {
+  sources: List<Size>,
+  targets: List<Size>,
+  // A row for each target, with a weight for each source.
+  rows: List<List<u8>>,
+  mode: Mode,
+  // The size of each source and target.
+  size: Size,
+  // It's fastest to finish this many bytes of every target before going on to the next bytes.
+  tile_size: Size,
+}
+
+// Plans to compute the parity shards from the data shards. There's a buffer for each shard.
+export fn Plan.encode(layout: Layout, shards: [Span]) -> Plan fails Problem {
+  buffers.check(shards, layout.total())
+  interpolating(shards, layout.data_numbers(), layout.parity_numbers())
+}
+
+fn interpolating(shards: [Span], known: [u8], unknown: [u8]) -> Plan fails Problem {
+  sources = known.map(number => Size(number))
+  targets = unknown.map(number => Size(number))
+  size = buffers.common_size(shards, sources + targets)
+  rows = interpolation.weights(known, unknown)
+  Plan { sources, targets, rows, mode: :replace, size, tile_size: tile_size(known.size) }
+}
+
+fn tile_size(source_count: Size) -> Size { (cache_size / max(source_count, 1)).round_up(page_size) }
+
+// Writes a part of up to four targets, starting with `targets[first_target]`. `sources` are the
+// plan's sources, whole and in order. a, b, c and d are the targets' bytes from `offset` on, and
+// all have one size. Any that are left over may be empty.
+export fn Plan.run(
+  self,
+  sources: [[u8]],
+  first_target: Size,
+  offset: Size,
+  edit a: [u8],
+  edit b: [u8],
+  edit c: [u8],
+  edit d: [u8],
+) {
+  require first_target < @rows.size
+
+  rows = @rows[first_target..].first_items(outputs_per_pass)
+
+  // allow(slow-guard): it checks the size of each source that the host passed, once for a tile.
+  kernel.combine(sources, offset, rows, @mode, edit a, edit b, edit c, edit d)
+}
