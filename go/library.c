@@ -1,0 +1,2 @@
+#include "lib/shards_rt.c"
+#include "lib/shards_try.c"
