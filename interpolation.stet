@@ -7,16 +7,28 @@ import ./field
 // Returns a row for each target, with a weight for each source. A polynomial's value at the target
 // is the sum of its values at the sources, each times its weight. The sources must all differ, and
 // none may be a target.
-//
-// This is Lagrange's formula, worked in logarithms.
 pub fn weights(sources: [u8], targets: [u8]) -> List<List<u8>> {
   denominators = sources.map(source => log_of_differences(sources, source))
   targets.map(target => {
     numerator = log_of_differences(sources, target)
-    List.filled_by(sources.size, j => {
-      field.power(numerator - field.logarithm(target ^ sources[j]) - denominators[j])
-    })
+    List.filled_by(sources.size, j => weight(sources[j], target, numerator, denominators[j]))
   })
+}
+
+// Returns just column j of `weights`, which is much less work.
+pub fn weights_of_source(sources: [u8], j: Size, targets: [u8]) -> List<u8> {
+  require j < sources.size
+
+  denominator = log_of_differences(sources, sources[j])
+  targets.map(
+    target => weight(sources[j], target, log_of_differences(sources, target), denominator)
+  )
+}
+
+// Lagrange's formula, in logarithms. The numerator is shared by a whole row, so it still has this
+// source's own factor in it.
+fn weight(source: u8, target: u8, numerator: Int, denominator: Int) -> u8 {
+  field.power(numerator - field.logarithm(target ^ source) - denominator)
 }
 
 // The logarithm of the product of x's differences from the points, apart from x itself.

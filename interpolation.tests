@@ -17,7 +17,7 @@ test "any sources give a polynomial's other values" (seed: u32, count: u8) {
 
   for t, row in weights(sources, targets) {
     var sum: u8 = 0
-    for j, weight in row { sum ^= model.product(weight, values[j]) }
+    for j, factor in row { sum ^= model.product(factor, values[j]) }
     expect sum == model.evaluate(polynomial, targets[t])
   }
 }

@@ -22,6 +22,8 @@ export fn Layout.new(data_shards: Int, parity_shards: Int) -> Layout fails Probl
 
 pub fn Layout.total(self) -> Size { @data_shards + @parity_shards }
 
+pub fn Layout.numbers(self) -> List<u8> { List.filled_by(@total(), i => u8(i)) }
+
 pub fn Layout.data_numbers(self) -> List<u8> { List.filled_by(@data_shards, i => u8(i)) }
 
 pub fn Layout.parity_numbers(self) -> List<u8> {

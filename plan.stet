@@ -6,6 +6,7 @@ import ./interpolation
 import ./kernel { Mode, outputs_per_pass }
 import ./layout { Layout }
 import ./problem { Problem }
+import ./survivors
 
 // About how many bytes of the sources stay in a core's cache from one pass to the next.
 const cache_size = 512 * 1024
@@ -28,6 +29,30 @@ pub data Plan {
 export fn Plan.encode(layout: Layout, shards: [Span]) -> Plan fails Problem {
   buffers.check(shards, layout.total())
   interpolating(shards, layout.data_numbers(), layout.parity_numbers())
+}
+
+// Plans to rebuild the missing shards from the cheapest survivors. There's a buffer and a cost for
+// each shard. The survivors that aren't chosen aren't read, so their buffers may have any size.
+export fn Plan.rebuild(layout: Layout, shards: [Span], missing: [Int], costs: [u64]) -> Plan
+    fails Problem {
+  buffers.check(shards, layout.total())
+  chosen = survivors.choose(layout, missing, costs)
+  interpolating(shards, chosen, survivors.lost(layout, missing))
+}
+
+// Plans to bring parity up to date after a write to part of one data shard. The buffers are that
+// part's old bytes, its new bytes, and then the same part of each parity shard.
+export fn Plan.update(layout: Layout, shard: Int, parts: [Span]) -> Plan fails Problem {
+  if not (0 <= shard < layout.data_shards) { fail :not_a_data_shard(shard) }
+  buffers.check(parts, 2 + layout.parity_shards)
+  sources: List<Size> = [0, 1]
+  targets = List.filled_by(layout.parity_shards, i => Size(2 + i))
+  size = buffers.common_size(parts, sources + targets)
+
+  // Adding the old bytes' share a second time takes it out.
+  weights = interpolation.weights_of_source(layout.data_numbers(), shard, layout.parity_numbers())
+  rows: List<List<u8>> = weights.map(weight => [weight, weight])
+  Plan { sources, targets, rows, mode: :add, size, tile_size: tile_size(sources.size) }
 }
 
 fn interpolating(shards: [Span], known: [u8], unknown: [u8]) -> Plan fails Problem {

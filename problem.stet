@@ -1,5 +1,13 @@
 // Why a call is refused. Buffers are numbered by their position in the call.
-pub type Problem = bad_layout | wrong_buffer_count(Count) | sizes_differ(Pair) | overlap(Pair)
+pub type Problem =
+  | bad_layout
+  | no_such_shard(Int)
+  | not_a_data_shard(Int)
+  | wrong_buffer_count(Count)
+  | wrong_cost_count(Count)
+  | sizes_differ(Pair)
+  | overlap(Pair)
+  | too_few_survivors(Count)
 
 pub data Count { given: Int, needed: Int }
 pub data Pair { first: Int, second: Int }
@@ -8,9 +16,13 @@ Problem is Shown {
   fn text(self) -> Text {
     match self {
       :bad_layout => "a stripe has 1 or more data shards, 0 or more parity, and at most 256 in all"
+      :no_such_shard(number) => "there's no shard {number}"
+      :not_a_data_shard(number) => "{number} isn't a data shard"
       :wrong_buffer_count(count) => "got {count.given} buffers, and need {count.needed}"
+      :wrong_cost_count(count) => "got {count.given} costs, and need {count.needed}"
       :sizes_differ(pair) => "buffers {pair.first} and {pair.second} differ in size"
       :overlap(pair) => "buffers {pair.first} and {pair.second} overlap"
+      :too_few_survivors(count) => "too many losses: {count.given} left, and need {count.needed}"
     }
   }
 }

@@ -7,12 +7,17 @@
 // A call that returns an error other than ErrInternal has changed no buffer.
 package shards
 
+// All use of C stays in this file. Several of the header's types are also macros, and cgo calls
+// those inconsistent if two files see them.
+
 // #cgo LDFLAGS: ${SRCDIR}/lib/libshards.a
 // #include "lib/shards.h"
 import "C"
 
 import (
 	_ "embed"
+	"fmt"
+	"runtime"
 	"unsafe"
 )
 
@@ -44,4 +49,158 @@ func (c *Code) Encode(shards [][]byte) error {
 	return planAndRun(shards, func(spans C.shards_SpanSlice, plan *C.shards_PlanOrProblem) status {
 		return C.shards_try_Plan_encode(nil, &c.layout, spans, plan)
 	})
+}
+
+// Choose returns the survivors that Rebuild will read, cheapest first, so that the caller can fetch
+// just those. It takes a cost for every shard, and ignores those of the missing ones.
+func (c *Code) Choose(missing []int, costs []uint64) ([]int, error) {
+	var result C.shards_U8ListOrProblem
+	err := call(func() status {
+		return C.shards_try_choose(nil, &c.layout, numbersOf(missing), costsOf(costs), &result)
+	})
+	if err != nil {
+		return nil, err
+	}
+	if result.kind == C.shards_U8ListOrProblem_failed {
+		return nil, refusal(unsafe.Pointer(&result.anon0))
+	}
+	list := (*C.shards_U8List)(unsafe.Pointer(&result.anon0))
+	defer C.shards_drop_U8List(list)
+
+	chosen := make([]int, list.size)
+	for i, number := range unsafe.Slice(list.data, list.size) {
+		chosen[i] = int(number)
+	}
+	return chosen, nil
+}
+
+// Rebuild fills the missing shards' buffers from the survivors that Choose names. Those and the
+// missing shards need buffers of one size. The others aren't read, and may be nil.
+func (c *Code) Rebuild(shards [][]byte, missing []int, costs []uint64) error {
+	return planAndRun(shards, func(spans C.shards_SpanSlice, plan *C.shards_PlanOrProblem) status {
+		return C.shards_try_Plan_rebuild(nil, &c.layout, spans, numbersOf(missing), costsOf(costs), plan)
+	})
+}
+
+// Update brings parity up to date after a write to part of one data shard, without reading the
+// other data shards. It takes that part's bytes before and after the write, and the same part of
+// every parity shard, and changes only the parity. In an error, the buffers are numbered in that order.
+func (c *Code) Update(shard int, before, after []byte, parity [][]byte) error {
+	parts := append([][]byte{before, after}, parity...)
+	return planAndRun(parts, func(spans C.shards_SpanSlice, plan *C.shards_PlanOrProblem) status {
+		return C.shards_try_Plan_update(nil, &c.layout, C.int64_t(shard), spans, plan)
+	})
+}
+
+// planAndRun has the library plan a job from where the buffers lie, and runs it unless it's refused.
+// This is the only way by which a buffer is written.
+func planAndRun(buffers [][]byte, makePlan func(C.shards_SpanSlice, *C.shards_PlanOrProblem) status) error {
+	var result C.shards_PlanOrProblem
+	if err := call(func() status { return makePlan(spansOf(buffers), &result) }); err != nil {
+		return err
+	}
+	if result.kind == C.shards_PlanOrProblem_failed {
+		return refusal(unsafe.Pointer(&result.anon0))
+	}
+	plan := (*C.shards_Plan)(unsafe.Pointer(&result.anon0))
+	defer C.shards_drop_Plan(plan)
+	return run(plan, buffers)
+}
+
+// run lends the library the plan's targets, a tile at a time and four at a time.
+func run(plan *C.shards_Plan, buffers [][]byte) error {
+	var pinner runtime.Pinner
+	defer pinner.Unpin()
+	sources := make([]C.shards_Bytes, plan.sources.size)
+	for i, position := range unsafe.Slice(plan.sources.data, plan.sources.size) {
+		sources[i] = pinned(&pinner, buffers[position])
+	}
+	sourceSlice := C.shards_BytesSlice{data: unsafe.SliceData(sources), size: C.size_t(len(sources))}
+	targets := unsafe.Slice(plan.targets.data, plan.targets.size)
+
+	for start := C.int64_t(0); start < plan.size; start += plan.tile_size {
+		end := min(start+plan.tile_size, plan.size)
+		for first := 0; first < len(targets); first += C.shards_outputs_per_pass {
+			var out [C.shards_outputs_per_pass]C.shards_MutableBytes
+			for i, position := range targets[first:min(first+len(out), len(targets))] {
+				tile := buffers[position][start:end]
+				out[i] = C.shards_MutableBytes{data: dataOf(tile), size: C.size_t(len(tile))}
+			}
+			err := call(func() status {
+				return C.shards_try_Plan_run(nil, plan, sourceSlice, C.int64_t(first), start,
+					out[0], out[1], out[2], out[3])
+			})
+			if err != nil {
+				return err
+			}
+		}
+	}
+	return nil
+}
+
+// refusal makes an error from the union in a result that failed, which holds a Problem.
+func refusal(failed unsafe.Pointer) error {
+	problem := (*C.shards_Problem)(failed)
+	var text C.shards_Text
+	if err := call(func() status { return C.shards_try_describe(nil, problem, &text) }); err != nil {
+		return err
+	}
+	defer C.shards_drop_Text(&text)
+
+	kind := ErrInvalidArgument
+	switch problem.kind {
+	case C.shards_Problem_overlap:
+		kind = ErrOverlap
+	case C.shards_Problem_too_few_survivors:
+		kind = ErrTooManyLosses
+	}
+	return &refusalError{kind, C.GoStringN(text.data, C.int(text.size))}
+}
+
+type status = C.shards_TryStatus
+
+// call makes one call to the library, and returns ErrInternal if it stopped.
+func call(try func() status) error {
+	// The reason for a stop is kept for each thread.
+	runtime.LockOSThread()
+	defer runtime.UnlockOSThread()
+
+	if try() != C.shards_RETURNED {
+		return fmt.Errorf("%w: %s", ErrInternal, C.GoString(C.shards_stopped()))
+	}
+	return nil
+}
+
+// spansOf gives the buffers' addresses. They can't go stale, since a buffer that may be passed to C
+// is never on a goroutine's stack, and Go moves nothing else.
+func spansOf(buffers [][]byte) C.shards_SpanSlice {
+	spans := make([]C.shards_Span, len(buffers))
+	for i, buffer := range buffers {
+		address := uintptr(unsafe.Pointer(dataOf(buffer)))
+		spans[i] = C.shards_Span{address: C.uint64_t(address), size: C.int64_t(len(buffer))}
+	}
+	return C.shards_SpanSlice{data: unsafe.SliceData(spans), size: C.size_t(len(spans))}
+}
+
+// pinned lends a buffer in a form that can be put in a list for C.
+func pinned(pinner *runtime.Pinner, buffer []byte) C.shards_Bytes {
+	if len(buffer) == 0 {
+		return C.shards_Bytes{}
+	}
+	pinner.Pin(&buffer[0])
+	return C.shards_Bytes{data: dataOf(buffer), size: C.size_t(len(buffer))}
+}
+
+func dataOf(buffer []byte) *C.uint8_t { return (*C.uint8_t)(unsafe.SliceData(buffer)) }
+
+func numbersOf(shards []int) C.shards_IntSlice {
+	numbers := make([]C.int64_t, len(shards))
+	for i, number := range shards {
+		numbers[i] = C.int64_t(number)
+	}
+	return C.shards_IntSlice{data: unsafe.SliceData(numbers), size: C.size_t(len(numbers))}
+}
+
+func costsOf(costs []uint64) C.shards_U64Slice {
+	return C.shards_U64Slice{data: (*C.uint64_t)(unsafe.SliceData(costs)), size: C.size_t(len(costs))}
 }
