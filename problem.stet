@@ -8,6 +8,7 @@ pub type Problem =
   | sizes_differ(Pair)
   | overlap(Pair)
   | too_few_survivors(Count)
+  | no_spare_parity
 
 pub data Count { given: Int, needed: Int }
 pub data Pair { first: Int, second: Int }
@@ -23,6 +24,7 @@ Problem is Shown {
       :sizes_differ(pair) => "buffers {pair.first} and {pair.second} differ in size"
       :overlap(pair) => "buffers {pair.first} and {pair.second} overlap"
       :too_few_survivors(count) => "too many losses: {count.given} left, and need {count.needed}"
+      :no_spare_parity => "there's no spare parity to check against"
     }
   }
 }

@@ -56,7 +56,7 @@ func (c *Code) Encode(shards [][]byte) error {
 func (c *Code) Choose(missing []int, costs []uint64) ([]int, error) {
 	var result C.shards_U8ListOrProblem
 	err := call(func() status {
-		return C.shards_try_choose(nil, &c.layout, numbersOf(missing), costsOf(costs), &result)
+		return C.shards_try_choose(nil, &c.layout, intSlice(missing), u64Slice(costs), &result)
 	})
 	if err != nil {
 		return nil, err
@@ -78,7 +78,7 @@ func (c *Code) Choose(missing []int, costs []uint64) ([]int, error) {
 // missing shards need buffers of one size. The others aren't read, and may be nil.
 func (c *Code) Rebuild(shards [][]byte, missing []int, costs []uint64) error {
 	return planAndRun(shards, func(spans C.shards_SpanSlice, plan *C.shards_PlanOrProblem) status {
-		return C.shards_try_Plan_rebuild(nil, &c.layout, spans, numbersOf(missing), costsOf(costs), plan)
+		return C.shards_try_Plan_rebuild(nil, &c.layout, spans, intSlice(missing), u64Slice(costs), plan)
 	})
 }
 
@@ -90,6 +90,41 @@ func (c *Code) Update(shard int, before, after []byte, parity [][]byte) error {
 	return planAndRun(parts, func(spans C.shards_SpanSlice, plan *C.shards_PlanOrProblem) status {
 		return C.shards_try_Plan_update(nil, &c.layout, C.int64_t(shard), spans, plan)
 	})
+}
+
+// Verify checks the shards that aren't missing against each other, and returns nil if they agree.
+// It writes nothing, and the missing shards' buffers may be nil.
+//
+// Each missing shard uses up one parity shard, and the rest are spare. With two or more spare, one
+// corrupt shard gives a *CorruptError. With one spare, it gives only ErrInconsistent.
+func (c *Code) Verify(shards [][]byte, missing []int) error {
+	var pinner runtime.Pinner
+	defer pinner.Unpin()
+	contents := make([]C.shards_Bytes, len(shards))
+	addresses := make([]uint64, len(shards))
+	for i, shard := range shards {
+		contents[i], addresses[i] = pinned(&pinner, shard), addressOf(shard)
+	}
+
+	var result C.shards_VerdictOrProblem
+	err := call(func() status {
+		return C.shards_try_verify(nil, &c.layout, bytesSlice(contents), u64Slice(addresses),
+			intSlice(missing), &result)
+	})
+	if err != nil {
+		return err
+	}
+	if result.kind == C.shards_VerdictOrProblem_failed {
+		return refusal(unsafe.Pointer(&result.anon0))
+	}
+	switch verdict := (*C.shards_Verdict)(unsafe.Pointer(&result.anon0)); verdict.kind {
+	case C.shards_Verdict_consistent:
+		return nil
+	case C.shards_Verdict_corrupt:
+		return &CorruptError{Shard: int(verdict.anon0[0])}
+	default:
+		return ErrInconsistent
+	}
 }
 
 // planAndRun has the library plan a job from where the buffers lie, and runs it unless it's refused.
@@ -115,7 +150,6 @@ func run(plan *C.shards_Plan, buffers [][]byte) error {
 	for i, position := range unsafe.Slice(plan.sources.data, plan.sources.size) {
 		sources[i] = pinned(&pinner, buffers[position])
 	}
-	sourceSlice := C.shards_BytesSlice{data: unsafe.SliceData(sources), size: C.size_t(len(sources))}
 	targets := unsafe.Slice(plan.targets.data, plan.targets.size)
 
 	for start := C.int64_t(0); start < plan.size; start += plan.tile_size {
@@ -127,7 +161,7 @@ func run(plan *C.shards_Plan, buffers [][]byte) error {
 				out[i] = C.shards_MutableBytes{data: dataOf(tile), size: C.size_t(len(tile))}
 			}
 			err := call(func() status {
-				return C.shards_try_Plan_run(nil, plan, sourceSlice, C.int64_t(first), start,
+				return C.shards_try_Plan_run(nil, plan, bytesSlice(sources), C.int64_t(first), start,
 					out[0], out[1], out[2], out[3])
 			})
 			if err != nil {
@@ -153,6 +187,8 @@ func refusal(failed unsafe.Pointer) error {
 		kind = ErrOverlap
 	case C.shards_Problem_too_few_survivors:
 		kind = ErrTooManyLosses
+	case C.shards_Problem_no_spare_parity:
+		kind = ErrNoSpareParity
 	}
 	return &refusalError{kind, C.GoStringN(text.data, C.int(text.size))}
 }
@@ -171,13 +207,14 @@ func call(try func() status) error {
 	return nil
 }
 
-// spansOf gives the buffers' addresses. They can't go stale, since a buffer that may be passed to C
-// is never on a goroutine's stack, and Go moves nothing else.
+// An address can't go stale, since a buffer that may be passed to C is never on a goroutine's
+// stack, and Go moves nothing else.
+func addressOf(buffer []byte) uint64 { return uint64(uintptr(unsafe.Pointer(dataOf(buffer)))) }
+
 func spansOf(buffers [][]byte) C.shards_SpanSlice {
 	spans := make([]C.shards_Span, len(buffers))
 	for i, buffer := range buffers {
-		address := uintptr(unsafe.Pointer(dataOf(buffer)))
-		spans[i] = C.shards_Span{address: C.uint64_t(address), size: C.int64_t(len(buffer))}
+		spans[i] = C.shards_Span{address: C.uint64_t(addressOf(buffer)), size: C.int64_t(len(buffer))}
 	}
 	return C.shards_SpanSlice{data: unsafe.SliceData(spans), size: C.size_t(len(spans))}
 }
@@ -193,7 +230,11 @@ func pinned(pinner *runtime.Pinner, buffer []byte) C.shards_Bytes {
 
 func dataOf(buffer []byte) *C.uint8_t { return (*C.uint8_t)(unsafe.SliceData(buffer)) }
 
-func numbersOf(shards []int) C.shards_IntSlice {
+func bytesSlice(buffers []C.shards_Bytes) C.shards_BytesSlice {
+	return C.shards_BytesSlice{data: unsafe.SliceData(buffers), size: C.size_t(len(buffers))}
+}
+
+func intSlice(shards []int) C.shards_IntSlice {
 	numbers := make([]C.int64_t, len(shards))
 	for i, number := range shards {
 		numbers[i] = C.int64_t(number)
@@ -201,6 +242,6 @@ func numbersOf(shards []int) C.shards_IntSlice {
 	return C.shards_IntSlice{data: unsafe.SliceData(numbers), size: C.size_t(len(numbers))}
 }
 
-func costsOf(costs []uint64) C.shards_U64Slice {
-	return C.shards_U64Slice{data: (*C.uint64_t)(unsafe.SliceData(costs)), size: C.size_t(len(costs))}
+func u64Slice(values []uint64) C.shards_U64Slice {
+	return C.shards_U64Slice{data: (*C.uint64_t)(unsafe.SliceData(values)), size: C.size_t(len(values))}
 }

@@ -1,0 +1,59 @@
+import ./model { random_stripe }
+
+fn verdict(data_shards: Int, stripe: [List<u8>], missing: [Int]) -> Verdict {
+  layout = Layout.new(data_shards, stripe.size - data_shards)
+  addresses = List.filled_by(stripe.size, i => u64(i) << 32)
+  verify(layout, stripe.map(shard => shard[..]), addresses, missing)
+}
+
+test "a valid stripe is consistent, whatever its missing shards hold" {
+  var stripe = random_stripe(1, 3, 6, each(0, 1, 70))
+  expect verdict(3, stripe, []) == :consistent
+  stripe[1] = [9]
+  stripe[4] = []
+  expect verdict(3, stripe, [1, 4]) == :consistent
+}
+
+test "one corrupt shard is named" (seed: u32, data: u8, parity: u8, shard: u8, at: u8, flip: u8) {
+  data_shards = Int(1 + data % 9)
+  var stripe = random_stripe(seed, data_shards, data_shards + 2 + parity % 8, 70)
+  culprit = u8(shard % stripe.size)
+  stripe[culprit][at % 70] ^= flip
+  expect verdict(data_shards, stripe, []) == if flip == 0 { :consistent } else { :corrupt(culprit) }
+}
+
+test "a corrupt shard is named beside a missing one" {
+  var stripe = random_stripe(2, 3, 6, 10)
+  culprit = u8(each(0, 2, 3, 4, 5))
+  stripe[1] = []
+  stripe[culprit].fill(0)
+  expect verdict(3, stripe, [1]) == :corrupt(culprit)
+}
+
+test "with one spare, damage is noticed and no shard is blamed" {
+  var stripe = random_stripe(3, 3, 5, 10)
+  stripe[each(0..4)][9] ^= 1
+  expect verdict(3, stripe, [4]) == :inconsistent
+}
+
+test "a second corrupt shard in another tile is noticed" {
+  var stripe = random_stripe(4, 2, 4, tile_size + 1)
+  stripe[0][0] ^= 1
+  stripe[each(1..4)][tile_size] ^= 1
+  expect verdict(2, stripe, []) == :inconsistent
+}
+
+test "with three spares, two corrupt shards never pass for one" {
+  var stripe = random_stripe(5, 3, 6, 1)
+  stripe[0][0] ^= 1
+  stripe[each(1..6)][0] ^= u8(each(1..256))
+  expect verdict(3, stripe, []) == :inconsistent
+}
+
+test "a stripe that can't be checked is refused" {
+  var stripe = random_stripe(6, 3, 5, 10)
+  expect verdict(3, stripe, [0, 1]) fails :no_spare_parity
+  expect verdict(3, stripe, [0, 1, 2]) fails :too_few_survivors(_)
+  stripe[4].push(0)
+  expect verdict(3, stripe, []) fails :sizes_differ(_)
+}
