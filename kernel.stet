@@ -7,7 +7,11 @@ export const outputs_per_pass = 4
 
 const block_size = 64
 
-// The processor's own prefetcher can't follow as many streams as a wide stripe has.
+// Buffers for disks start on a page, so their blocks compete for the same few places in the cache.
+// A wide stripe is therefore read this many sources at a time.
+const batch_size = 16
+
+// How far ahead of the loop each source is fetched, in bytes.
 const prefetch_distance = 256
 
 type Block = [u8; block_size]
@@ -47,35 +51,43 @@ pub fn combine(
   edit c: [u8],
   edit d: [u8],
 ) {
-  require 1 <= rows.size <= outputs_per_pass, sources.size <= 256
+  require 1 <= rows.size <= outputs_per_pass, sources.size >= 1
   require rows.all(row => row.size == sources.size)
   require sources.all(source => offset + a.size <= source.size)
   require rows.size < 2 or b.size == a.size
   require rows.size < 3 or c.size == a.size
   require rows.size < 4 or d.size == a.size
 
-  match rows.size {
-    1 => combine_rows<1>(sources, offset, rows, mode, edit a, edit b, edit c, edit d)
-    2 => combine_rows<2>(sources, offset, rows, mode, edit a, edit b, edit c, edit d)
-    3 => combine_rows<3>(sources, offset, rows, mode, edit a, edit b, edit c, edit d)
-    else => combine_rows<4>(sources, offset, rows, mode, edit a, edit b, edit c, edit d)
+  for first in 0..sources.size by batch_size {
+    batch = sources[first..].first_items(batch_size)
+    how: Mode = if first == 0 { mode } else { :add }
+    match rows.size {
+      1 => combine_batch<1>(batch, offset, rows, first, how, edit a, edit b, edit c, edit d)
+      2 => combine_batch<2>(batch, offset, rows, first, how, edit a, edit b, edit c, edit d)
+      3 => combine_batch<3>(batch, offset, rows, first, how, edit a, edit b, edit c, edit d)
+      else => combine_batch<4>(batch, offset, rows, first, how, edit a, edit b, edit c, edit d)
+    }
   }
 }
 
-simd fn combine_rows<n>(
+// There are n rows, and these sources' weights start at `first_column`.
+simd fn combine_batch<n>(
   sources: [[u8]],
   offset: Size,
   rows: [List<u8>],
+  first_column: Size,
   mode: Mode,
   edit a: [u8],
   edit b: [u8],
   edit c: [u8],
   edit d: [u8],
 ) {
+  require sources.size <= batch_size
+
   // The inner loop wants each source's weights side by side.
-  var columns = [[u8(0); n]; 256]
-  for row in 0..n {
-    for j, weight in rows[row] { columns[j][row] = weight }
+  var columns = [[u8(0); n]; batch_size]
+  for j in 0..sources.size {
+    for row in 0..n { columns[j][row] = rows[row][first_column + j] }
   }
 
   var at: Size = 0

@@ -32,10 +32,12 @@ test "sizes around the end of a block" {
   expect agrees_with_plain(1, 3, each(1..=4), each(0, 5), size, each(Mode.all))
 }
 
-test "the most sources" { expect agrees_with_plain(2, 256, 4, 0, 65, :replace) }
+test "sources around the end of a batch, and the most there can be" {
+  expect agrees_with_plain(2, each(15, 16, 17, 33, 256), 4, 0, 65, each(Mode.all))
+}
 
 test "any shape" (seed: u32, sources: u8, rows: u8, offset: u8, size: u8, mode: Mode) {
-  expect agrees_with_plain(seed, sources % 12, 1 + rows % 4, offset, size, mode)
+  expect agrees_with_plain(seed, 1 + sources % 40, 1 + rows % 4, offset, size, mode)
 }
 
 test "every weight times every byte" {

@@ -1,0 +1,88 @@
+package shards
+
+import (
+	"fmt"
+	"math/rand/v2"
+	"runtime"
+	"testing"
+)
+
+// randomStripe is for sizes at which the model would be too slow. Its parity isn't filled in.
+func randomStripe(data, parity, size int) [][]byte {
+	stripe := blank(data+parity, size)
+	source := rand.NewChaCha8([32]byte{})
+	for _, shard := range stripe[:data] {
+		source.Read(shard)
+	}
+	return stripe
+}
+
+// firstShards returns the numbers 0 to count-1.
+func firstShards(count int) []int {
+	numbers := make([]int, count)
+	for i := range numbers {
+		numbers[i] = i
+	}
+	return numbers
+}
+
+// roundTrip encodes, writes, loses as much as it may, rebuilds and verifies.
+func roundTrip(t *testing.T, code *Code, data, parity, size int) {
+	stripe := randomStripe(data, parity, size)
+	must(t, code.Encode(stripe))
+	after := make([]byte, size)
+	must(t, code.Update(0, stripe[0], after, stripe[data:]))
+	stripe[0] = after
+
+	want := clone(stripe[:parity])
+	spoil(stripe[:parity]...)
+	must(t, code.Rebuild(stripe, firstShards(parity), make([]uint64, len(stripe))))
+	wantEqual(t, stripe[:parity], want)
+	must(t, code.Verify(stripe, nil))
+}
+
+func TestLargeStripes(t *testing.T) {
+	roundTrip(t, newCode(t, 10, 4), 10, 4, 16<<20+1)
+	roundTrip(t, newCode(t, 200, 56), 200, 56, 1<<20+1)
+}
+
+func TestGoroutinesShareACode(t *testing.T) {
+	code := newCode(t, 6, 5)
+	for worker := range 8 {
+		t.Run(fmt.Sprint(worker), func(t *testing.T) {
+			t.Parallel()
+			for round := range 50 {
+				roundTrip(t, code, 6, 5, 1000*worker+round)
+				runtime.GC()
+			}
+		})
+	}
+}
+
+// The rates are in bytes of data shards, or for Update, bytes written.
+func Benchmark(b *testing.B) {
+	for _, shape := range []struct{ data, parity, size int }{
+		{10, 4, 512}, {10, 4, 4 << 10}, {10, 4, 1 << 20}, {10, 4, 64 << 20}, {200, 56, 1 << 20},
+	} {
+		code := newCode(b, shape.data, shape.parity)
+		stripe := randomStripe(shape.data, shape.parity, shape.size)
+		must(b, code.Encode(stripe))
+		missing, costs := firstShards(shape.parity), make([]uint64, len(stripe))
+		measure := func(name string, shards int, job func() error) {
+			b.Run(fmt.Sprintf("%s/%d+%d/%d", name, shape.data, shape.parity, shape.size), func(b *testing.B) {
+				b.SetBytes(int64(shards * shape.size))
+				for b.Loop() {
+					if err := job(); err != nil {
+						b.Fatal(err)
+					}
+				}
+			})
+		}
+
+		measure("Encode", shape.data, func() error { return code.Encode(stripe) })
+		measure("RebuildOne", shape.data, func() error { return code.Rebuild(stripe, missing[:1], costs) })
+		measure("RebuildMost", shape.data, func() error { return code.Rebuild(stripe, missing, costs) })
+		measure("Verify", shape.data, func() error { return code.Verify(stripe, nil) })
+		measure("Update", 1, func() error { return code.Update(0, stripe[0], stripe[1], stripe[shape.data:]) })
+	}
+}
