@@ -12,6 +12,10 @@ pub spec fn are_apart(buffers: [Span]) -> Bool {
   }
 }
 
+pub spec fn have_one_size(buffers: [Span]) -> Bool {
+  every buffer in buffers { buffer.size == buffers[0].size }
+}
+
 spec fn share_a_byte(a: Span, b: Span) -> Bool {
   max(a.address, b.address) < min(a.address + a.size, b.address + b.size)
 }
@@ -39,6 +43,7 @@ fn starts_in(inner: Span, outer: Span) -> Bool {
 
 // Returns the size of the buffers at the positions `used`, and fails if they differ.
 pub fn common_size(buffers: [Span], used: [Size]) -> Size fails Problem {
+  proved require every at in used { at < buffers.size }
   claim succeeds == every at in used { buffers[at].size == buffers[used[0]].size }
   claim if succeeds {
     every at in used { buffers[at].size == result }

@@ -3,7 +3,7 @@
 import ./buffers { Span }
 import ./interpolation
 import ./kernel { outputs_per_pass }
-import ./layout { Layout }
+import ./layout { Layout, positions }
 import ./problem { Problem }
 import ./survivors
 
@@ -29,7 +29,7 @@ export fn verify(layout: Layout, shards: [[u8]], addresses: [u64], missing: [Int
   present = survivors.remaining(layout, missing)
   spare = present.size - layout.data_shards
   if spare == 0 { fail :no_spare_parity }
-  size = buffers.common_size(spans, present.map(number => Size(number)))
+  size = buffers.common_size(spans, positions(present))
 
   offset = find_mismatch(layout, shards, present, 0, size) else return :consistent
 

@@ -22,10 +22,19 @@ export fn Layout.new(data_shards: Int, parity_shards: Int) -> Layout fails Probl
 
 pub fn Layout.total(self) -> Size { @data_shards + @parity_shards }
 
-pub fn Layout.numbers(self) -> List<u8> { List.filled_by(@total(), i => u8(i)) }
+pub fn Layout.numbers(self) -> List<u8> {
+  claim result.size == @data_shards + @parity_shards
+  claim every i, number in result { number == i }
+  claim every number: u8 { result.has(number) == (number < @total()) }
+
+  List.filled_by(@total(), i => u8(i))
+}
 
 pub fn Layout.data_numbers(self) -> List<u8> { List.filled_by(@data_shards, i => u8(i)) }
 
 pub fn Layout.parity_numbers(self) -> List<u8> {
   List.filled_by(@parity_shards, i => u8(@data_shards + i))
 }
+
+// Shard numbers, as positions in a list of buffers.
+pub fn positions(numbers: [u8]) -> List<Size> { numbers.map(number => Size(number)) }

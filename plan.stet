@@ -1,10 +1,10 @@
 // A call that writes has two stages. Making a Plan does all the checking, and is given only the
 // buffers' addresses and sizes, so a refusal can't change a byte. Running the plan can't fail.
 
-import ./buffers { Span }
+import ./buffers { Span, are_apart, have_one_size }
 import ./interpolation
 import ./kernel { Mode, outputs_per_pass }
-import ./layout { Layout }
+import ./layout { Layout, positions }
 import ./problem { Problem }
 import ./survivors
 
@@ -27,6 +27,16 @@ pub data Plan {
 
 // Plans to compute the parity shards from the data shards. There's a buffer for each shard.
 export fn Plan.encode(layout: Layout, shards: [Span]) -> Plan fails Problem {
+  claim succeeds == (shards.size == layout.total() and are_apart(shards) and have_one_size(shards))
+  claim if succeeds { result.sources == range_list(0, layout.data_shards) }
+  claim if succeeds {
+    result.targets == range_list(layout.data_shards, layout.total())
+  }
+
+  claim if succeeds {
+    every shard in shards { shard.size == result.size }
+  }
+
   buffers.check(shards, layout.total())
   interpolating(shards, layout.data_numbers(), layout.parity_numbers())
 }
@@ -35,6 +45,25 @@ export fn Plan.encode(layout: Layout, shards: [Span]) -> Plan fails Problem {
 // each shard. The survivors that aren't chosen aren't read, so their buffers may have any size.
 export fn Plan.rebuild(layout: Layout, shards: [Span], missing: [Int], costs: [u64]) -> Plan
     fails Problem {
+  spec is_valid = shards.size == layout.total()
+    and costs.size == layout.total()
+    and are_apart(shards)
+    and survivors.is_recoverable(layout, missing)
+
+  claim if succeeds { is_valid }
+  claim if is_valid and have_one_size(shards) { succeeds }
+  claim if succeeds {
+    result.sources == positions(survivors.choose(layout, missing, costs))
+  }
+
+  claim if succeeds {
+    every at: Size { result.targets.has(at) == missing.has(at) }
+  }
+
+  claim if succeeds {
+    every at in result.sources + result.targets { shards[at].size == result.size }
+  }
+
   buffers.check(shards, layout.total())
   chosen = survivors.choose(layout, missing, costs)
   interpolating(shards, chosen, survivors.lost(layout, missing))
@@ -43,6 +72,19 @@ export fn Plan.rebuild(layout: Layout, shards: [Span], missing: [Int], costs: [u
 // Plans to bring parity up to date after a write to part of one data shard. The buffers are that
 // part's old bytes, its new bytes, and then the same part of each parity shard.
 export fn Plan.update(layout: Layout, shard: Int, parts: [Span]) -> Plan fails Problem {
+  claim succeeds
+    == (0 <= shard < layout.data_shards
+      and parts.size == 2 + layout.parity_shards
+      and are_apart(parts)
+      and have_one_size(parts))
+  claim if succeeds {
+    result.sources == [0, 1] and result.targets == range_list(2, parts.size)
+  }
+
+  claim if succeeds {
+    every part in parts { part.size == result.size }
+  }
+
   if not (0 <= shard < layout.data_shards) { fail :not_a_data_shard(shard) }
   buffers.check(parts, 2 + layout.parity_shards)
   sources: List<Size> = [0, 1]
@@ -56,8 +98,9 @@ export fn Plan.update(layout: Layout, shard: Int, parts: [Span]) -> Plan fails P
 }
 
 fn interpolating(shards: [Span], known: [u8], unknown: [u8]) -> Plan fails Problem {
-  sources = known.map(number => Size(number))
-  targets = unknown.map(number => Size(number))
+  proved require every number in known + unknown { number < shards.size }
+
+  (sources, targets) = (positions(known), positions(unknown))
   size = buffers.common_size(shards, sources + targets)
   rows = interpolation.weights(known, unknown)
   Plan { sources, targets, rows, mode: :replace, size, tile_size: tile_size(known.size) }
