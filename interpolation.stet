@@ -3,11 +3,17 @@
 // polynomial, so computing parity and rebuilding are the same job, and need no matrix inversion.
 
 import ./field
+import ./proofs/field_laws { exp, log }
+import ./proofs/lagrange { is_row, weight_of }
+import ./proofs/polynomials { log_distance }
 
 // Returns a row for each target, with a weight for each source. A polynomial's value at the target
 // is the sum of its values at the sources, each times its weight. The sources must all differ, and
 // none may be a target.
 pub fn weights(sources: [u8], targets: [u8]) -> List<List<u8>> {
+  claim result.size == targets.size
+  claim every t, row in result { is_row(row, sources, targets[t]) }
+
   denominators = sources.map(source => log_of_differences(sources, source))
   targets.map(target => {
     numerator = log_of_differences(sources, target)
@@ -18,6 +24,8 @@ pub fn weights(sources: [u8], targets: [u8]) -> List<List<u8>> {
 // Returns just column j of `weights`, which is much less work.
 pub fn weights_of_source(sources: [u8], j: Size, targets: [u8]) -> List<u8> {
   require j < sources.size
+  claim result.size == targets.size
+  claim every t, target in targets { result[t] == weight_of(sources, sources[j], target) }
 
   denominator = log_of_differences(sources, sources[j])
   targets.map(
@@ -28,10 +36,14 @@ pub fn weights_of_source(sources: [u8], j: Size, targets: [u8]) -> List<u8> {
 // Lagrange's formula, in logarithms. The numerator is shared by a whole row, so it still has this
 // source's own factor in it.
 fn weight(source: u8, target: u8, numerator: Int, denominator: Int) -> u8 {
+  claim result == exp(numerator - log(target ^ source) - denominator)
+
   field.power(numerator - field.logarithm(target ^ source) - denominator)
 }
 
 // The logarithm of the product of x's differences from the points, apart from x itself.
 fn log_of_differences(points: [u8], x: u8) -> Int {
+  claim result == log_distance(points, x)
+
   points.sum(point => Int(field.logarithm(x ^ point)))
 }
