@@ -3,7 +3,8 @@
 
 import ./field_laws { commutes, exp, exp_adds, log, one_is_neutral, times }
 import ./polynomials {
-  add_multiple, log_distance, points_decide, value_at, value_with_roots, values_add, with_roots,
+  add_multiple, log_distance, points_decide, regroups, value_at, value_with_roots, values_add,
+  with_roots,
 }
 
 // The sum of each value times its weight. This is what the kernel works out at each offset.
@@ -102,4 +103,29 @@ pub proof fn recovers(p: [u8], sources: [u8], values: [u8], target: u8, weights:
 
   points_decide(p, q, sources, target)
   sum_is_value(sources, values, target, weights)
+}
+
+pub proof fn sum_of_two(weight: u8, a: u8, b: u8) {
+  claim weighted_sum([weight, weight], [a, b]) == times(weight, a) ^ times(weight, b)
+}
+
+pub proof fn one_term_changes(weights: [u8], values: [u8], j: Int, byte: u8) {
+  require 0 <= j < values.size <= weights.size
+  claim weighted_sum(weights, values.with_item_at(j, byte))
+    == weighted_sum(weights, values) ^ (times(weights[j], values[j]) ^ times(weights[j], byte))
+
+  last = values.size - 1
+  earlier = weighted_sum(weights, values[..last])
+  (term, removed, added) =
+    (times(weights[last], values[last]), times(weights[j], values[j]), times(weights[j], byte))
+  if j == last {
+    prove values.with_item_at(j, byte)[..last] == values[..last]
+    regroups(earlier, removed, added, removed)
+    regroups(earlier, removed, removed, added)
+  } else {
+    one_term_changes(weights, values[..last], j, byte)
+    prove values.with_item_at(j, byte)[..last] == values[..last].with_item_at(j, byte)
+    regroups(earlier, removed ^ added, term, 0)
+    regroups(earlier, term, removed ^ added, 0)
+  }
 }
