@@ -20,7 +20,11 @@ export fn Layout.new(data_shards: Int, parity_shards: Int) -> Layout fails Probl
   Layout { data_shards, parity_shards }
 }
 
-pub fn Layout.total(self) -> Size { @data_shards + @parity_shards }
+pub fn Layout.total(self) -> Size {
+  claim result == @data_shards + @parity_shards
+
+  @data_shards + @parity_shards
+}
 
 pub fn Layout.numbers(self) -> List<u8> {
   claim result.size == @data_shards + @parity_shards
@@ -37,4 +41,8 @@ pub fn Layout.parity_numbers(self) -> List<u8> {
 }
 
 // Shard numbers, as positions in a list of buffers.
-pub fn positions(numbers: [u8]) -> List<Size> { numbers.map(number => Size(number)) }
+pub fn positions(numbers: [u8]) -> List<Size> {
+  claim result.size == numbers.size and every i, number in numbers { result[i] == number }
+
+  numbers.map(number => Size(number))
+}

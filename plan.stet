@@ -37,6 +37,8 @@ export fn Plan.encode(layout: Layout, shards: [Span]) -> Plan fails Problem {
     every shard in shards { shard.size == result.size }
   }
 
+  claim never panics
+
   buffers.check(shards, layout.total())
   interpolating(shards, layout.data_numbers(), layout.parity_numbers())
 }
@@ -64,6 +66,8 @@ export fn Plan.rebuild(layout: Layout, shards: [Span], missing: [Int], costs: [u
     every at in result.sources + result.targets { shards[at].size == result.size }
   }
 
+  claim never panics
+
   buffers.check(shards, layout.total())
   chosen = survivors.choose(layout, missing, costs)
   interpolating(shards, chosen, survivors.lost(layout, missing))
@@ -84,6 +88,8 @@ export fn Plan.update(layout: Layout, shard: Int, parts: [Span]) -> Plan fails P
   claim if succeeds {
     every part in parts { part.size == result.size }
   }
+
+  claim never panics
 
   if not (0 <= shard < layout.data_shards) { fail :not_a_data_shard(shard) }
   buffers.check(parts, 2 + layout.parity_shards)
