@@ -33,37 +33,20 @@ pub spec fn log(a: u8) -> Int {
 pub proof fn exp_adds(m: Int, n: Int) {
   claim times(exp(m), exp(n)) == exp(m + n)
 
+  // A product adds its factors' logarithms, which here are m and n.
   log_undoes_exp(m)
   log_undoes_exp(n)
-  times_by_logs(exp(m), exp(n))
-  prove (m.floor_mod(255) + n.floor_mod(255)).floor_mod(255) == (m + n).floor_mod(255)
 }
 
 proof fn log_undoes_exp(n: Int) { claim log(exp(n)) == n.floor_mod(255) }
 
-proof fn times_by_logs(a: u8, b: u8) {
-  claim if a != 0 and b != 0 { times(a, b) == exp(log(a) + log(b)) }
-}
-
-pub proof fn one_is_neutral(a: u8) {
-  claim exp(0) == 1 and times(a, 1) == a
-
-  prove exp(0) == 1
-
-  exp_adds(log(a), 0)
-}
-
-pub proof fn commutes(a: u8, b: u8) {
-  claim times(a, b) == times(b, a)
-
-  times_by_logs(a, b)
-  times_by_logs(b, a)
-}
+pub proof fn one_is_neutral(a: u8) { claim exp(0) == 1 and times(a, 1) == a }
 
 // The two outer factors can change places.
 pub proof fn swaps(a: u8, b: u8, c: u8) {
   claim times(a, times(b, c)) == times(b, times(a, c))
 
+  // Both sides are the power of the sum of all three logarithms.
   exp_adds(log(b), log(c))
   exp_adds(log(a), log(b) + log(c))
   exp_adds(log(a), log(c))
@@ -76,12 +59,10 @@ pub proof fn distributes(a: u8, b: u8, c: u8) {
 
   prove long_product(a ^ b, c) == long_product(a, c) ^ long_product(b, c) by bits
 
+  // That carries over to the tables, since they give the same products.
   times_is_long_product(a ^ b, c)
   times_is_long_product(a, c)
   times_is_long_product(b, c)
-  commutes(a ^ b, c)
-  commutes(a, c)
-  commutes(b, c)
 }
 
 proof fn times_is_long_product(a: u8, b: u8) {

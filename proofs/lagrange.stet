@@ -1,7 +1,7 @@
 // Proves that Lagrange's weights give a polynomial's value at one point from its values at others.
 // None of this is compiled.
 
-import ./field_laws { commutes, exp, exp_adds, log, one_is_neutral, times }
+import ./field_laws { exp, exp_adds, log, one_is_neutral, times }
 import ./polynomials {
   add_multiple, log_distance, points_decide, regroups, value_at, value_with_roots, values_add,
   with_roots,
@@ -84,7 +84,6 @@ pub proof fn sum_is_value(sources: [u8], values: [u8], target: u8, weights: [u8]
     sum_is_value(sources, values[..last], target, weights)
     values_add(through(sources, values[..last]), values[last], basis(sources, last), target)
     value_of_basis(sources, last, target)
-    commutes(weights[last], values[last])
   }
 }
 

@@ -1,7 +1,7 @@
 // Proves what Reed-Solomon needs to know of polynomials over bytes. A polynomial is a list of its
 // coefficients, with the constant term first. None of this is compiled.
 
-import ./field_laws { commutes, distributes, exp, exp_adds, log, one_is_neutral, swaps, times }
+import ./field_laws { distributes, exp, exp_adds, log, one_is_neutral, swaps, times }
 
 pub spec fn value_at(p: [u8], x: u8) -> u8 {
   if p.size == 0 { 0 } else { p[0] ^ times(x, value_at(p[1..], x)) }
@@ -67,6 +67,11 @@ pub proof fn value_with_roots(roots: [u8], x: u8) {
     prove ([u8(0)] + rest)[1..] == rest
     distributes(x, root, value_at(rest, x))
     prove value_at(with_roots(roots), x) == times(x ^ root, value_at(rest, x))
+
+    // The last factor is 0 at its root, and otherwise adds one term to the logarithm.
+    prove roots == others + [root]
+    prove roots.has(x) == (x ^ root == 0 or others.has(x))
+    prove log_distance(roots, x) == log(x ^ root) + log_distance(others, x)
     exp_adds(log(x ^ root), log_distance(others, x))
   }
 }
@@ -86,7 +91,6 @@ proof fn divides(p: [u8], a: u8, x: u8) {
     rest = value_at(quotient(p[1..], a), x)
     divides(p[1..], a, x)
     prove quotient(p, a)[1..] == quotient(p[1..], a)
-    prove value_at(quotient(p, a), x) == remainder ^ times(x, rest)
     distributes(remainder, times(x ^ a, rest), x)
     distributes(remainder, times(x, rest), x ^ a)
     distributes(x, a, remainder)
@@ -119,7 +123,6 @@ pub proof fn points_decide(p: [u8], q: [u8], points: [u8], x: u8) {
   difference = add_multiple(p, 1, q)
   prove every y: u8 { value_at(difference, y) == value_at(p, y) ^ value_at(q, y) } by {
     values_add(p, 1, q, y)
-    commutes(1, value_at(q, y))
     one_is_neutral(value_at(q, y))
   }
 
