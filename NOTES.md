@@ -16,3 +16,15 @@
 5. A call that succeeds writes only the shards that I asked for.
 6. If one shard is corrupt and two parity shards are spare, I'm told which. With one spare, I'm told
    that something is wrong, and no shard is blamed.
+
+## Other rules that a user would notice
+- Of two survivors that cost the same, the lower number is chosen, so data comes before parity.
+- A shard that's listed as missing twice counts once. If nothing is missing, nothing is chosen.
+- Every missing shard is rebuilt, parity too, so each needs a buffer. None is allocated or skipped.
+- An update needs every parity shard's part. For a parity disk that's down, pass a scratch buffer.
+- Any two buffers of a call that share a byte are refused, even if neither would be written, as
+  with an update's old and new bytes. Overlap goes by address, so the same memory mapped at two
+  addresses isn't noticed.
+- A stripe may have no parity shards, and its shards may have no bytes.
+- If the library runs out of memory or meets a bug, the call returns `ErrInternal` and the daemon
+  goes on. That isn't a refusal: the call's targets may be partly written.
