@@ -1,0 +1,55 @@
+package shards
+
+import (
+	"errors"
+	"fmt"
+	"math"
+	"slices"
+	"testing"
+)
+
+// Each of these would be taken for 0 if it were cut to fewer bits on its way to the library.
+var falseZeros = []int{1 << 8, 1 << 16, 1 << 32, -1 << 32, 1 << 62, math.MinInt}
+
+func TestAHugeShardNumberIsRefused(t *testing.T) {
+	code := newCode(t, 3, 2)
+	stripe := modelStripe(3, 2, 10)
+	spoil(stripe[0])
+	costs := make([]uint64, 5)
+
+	for _, number := range falseZeros {
+		missing := []int{number}
+		noSuchShard := fmt.Sprintf("there's no shard %d", number)
+		wantRefused(t, stripe, ErrInvalidArgument, noSuchShard, func() error {
+			return code.Rebuild(stripe, missing, costs)
+		})
+		wantRefused(t, stripe, ErrInvalidArgument, noSuchShard, func() error {
+			return code.Verify(stripe, missing)
+		})
+		wantRefused(t, stripe, ErrInvalidArgument, noSuchShard, func() error {
+			_, err := code.Choose(missing, costs)
+			return err
+		})
+		wantRefused(t, stripe, ErrInvalidArgument, fmt.Sprintf("%d isn't a data shard", number), func() error {
+			return code.Update(number, stripe[0], stripe[1], stripe[3:])
+		})
+	}
+}
+
+func TestAHugeLayoutIsRefused(t *testing.T) {
+	for _, number := range falseZeros {
+		for _, layout := range [][2]int{{number + 3, 2}, {3, number + 2}} {
+			if _, err := New(layout[0], layout[1]); !errors.Is(err, ErrInvalidArgument) {
+				t.Errorf("%v: got %v", layout, err)
+			}
+		}
+	}
+}
+
+func TestEveryBitOfACostCounts(t *testing.T) {
+	costs := []uint64{0, math.MaxUint64, math.MaxUint64 - 1, 1 << 63, 1 << 32, 1}
+	chosen, err := newCode(t, 4, 2).Choose([]int{0}, costs)
+	if err != nil || !slices.Equal(chosen, []int{5, 4, 3, 2}) {
+		t.Fatal(chosen, err)
+	}
+}
