@@ -1,0 +1,78 @@
+package shards
+
+import (
+	"errors"
+	"testing"
+
+	"shards/internal/allocator"
+)
+
+func init() { allocator.Install() }
+
+type trial struct {
+	name string
+	want error
+	call func() error
+}
+
+// everyOutcome returns a call for each way that a function can end. They share one stripe, which
+// none of them changes.
+func everyOutcome(t *testing.T) []trial {
+	code := newCode(t, 4, 6)
+	stripe, costs := modelStripe(4, 6, 100), make([]uint64, 10)
+	oneBad, twoBad, overlapping := clone(stripe), clone(stripe), clone(stripe)
+	spoil(oneBad[3], twoBad[3], twoBad[4])
+	overlapping[9] = overlapping[0]
+	same := clone(stripe)[0]
+	choose := func(missing []int) error {
+		_, err := code.Choose(missing, costs)
+		return err
+	}
+
+	return []trial{
+		{"New refused", ErrInvalidArgument, func() error { _, err := New(0, 0); return err }},
+		{"Encode", nil, func() error { return code.Encode(stripe) }},
+		{"Encode refused", ErrOverlap, func() error { return code.Encode(overlapping) }},
+		{"Choose", nil, func() error { return choose(firstShards(2)) }},
+		{"Choose refused", ErrTooManyLosses, func() error { return choose(firstShards(7)) }},
+		{"Rebuild", nil, func() error { return code.Rebuild(stripe, firstShards(6), costs) }},
+		{"Rebuild nothing", nil, func() error { return code.Rebuild(stripe, nil, costs) }},
+		{"Rebuild refused", ErrTooManyLosses, func() error { return code.Rebuild(stripe, firstShards(7), costs) }},
+		{"Update", nil, func() error { return code.Update(0, stripe[0], same, stripe[4:]) }},
+		{"Update refused", ErrInvalidArgument, func() error { return code.Update(0, stripe[0], nil, stripe[4:]) }},
+		{"Verify", nil, func() error { return code.Verify(stripe, nil) }},
+		{"Verify one bad", ErrInconsistent, func() error { return code.Verify(oneBad, nil) }},
+		{"Verify two bad", ErrInconsistent, func() error { return code.Verify(twoBad, nil) }},
+		{"Verify refused", ErrNoSpareParity, func() error { return code.Verify(stripe, firstShards(6)) }},
+	}
+}
+
+func TestNoCallKeepsMemory(t *testing.T) {
+	for _, trial := range everyOutcome(t) {
+		before := allocator.BlocksHeld()
+		if err := trial.call(); !errors.Is(err, trial.want) {
+			t.Errorf("%s: got %v, want %v", trial.name, err, trial.want)
+		}
+		if kept := allocator.BlocksHeld() - before; kept != 0 {
+			t.Errorf("%s kept %d blocks", trial.name, kept)
+		}
+	}
+}
+
+// Memory runs out at each of a call's requests in turn, until there's enough for it to finish.
+func TestRunningOutOfMemoryEndsOnlyTheCall(t *testing.T) {
+	for _, trial := range everyOutcome(t) {
+		requests := 0
+		err := allocator.WithLimit(requests, trial.call)
+		for errors.Is(err, ErrInternal) && requests < 1000 {
+			requests++
+			err = allocator.WithLimit(requests, trial.call)
+		}
+		if !errors.Is(err, trial.want) {
+			t.Errorf("%s, with %d requests granted: got %v, want %v", trial.name, requests, err, trial.want)
+		}
+		if requests == 0 {
+			t.Errorf("%s asked for no memory, so is the allocator installed?", trial.name)
+		}
+	}
+}
