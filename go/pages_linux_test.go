@@ -1,0 +1,150 @@
+package shards
+
+// These tests put buffers in pages that can't be read, or can't be written. They catch what
+// comparing bytes can't: a stray read, or a write of the same value. Either ends the run with a fault.
+
+import (
+	"errors"
+	"os"
+	"slices"
+	"syscall"
+	"testing"
+)
+
+const (
+	noAccess  = syscall.PROT_NONE
+	readOnly  = syscall.PROT_READ
+	readWrite = syscall.PROT_READ | syscall.PROT_WRITE
+)
+
+// reserve returns zeros, which take up no memory until they're written.
+func reserve(t *testing.T, size, access int) []byte {
+	memory, err := syscall.Mmap(-1, 0, size, access, syscall.MAP_PRIVATE|syscall.MAP_ANON|syscall.MAP_NORESERVE)
+	must(t, err)
+	t.Cleanup(func() { must(t, syscall.Munmap(memory)) })
+	return memory
+}
+
+// protected returns a copy of the shard with this access. The byte after it can't be touched.
+func protected(t *testing.T, shard []byte, access int) []byte {
+	page := os.Getpagesize()
+	end := (len(shard)/page + 1) * page
+	pages := reserve(t, end+page, noAccess)[:end]
+	must(t, syscall.Mprotect(pages, readWrite))
+	buffer := pages[end-len(shard):]
+	copy(buffer, shard)
+	must(t, syscall.Mprotect(pages, access))
+	return buffer
+}
+
+// protectedStripe copies a stripe, so that only the sources and targets can be read, and only the
+// targets written.
+func protectedStripe(t *testing.T, stripe [][]byte, sources, targets []int) [][]byte {
+	copies := make([][]byte, len(stripe))
+	for i, shard := range stripe {
+		access := noAccess
+		if slices.Contains(targets, i) {
+			access = readWrite
+		} else if slices.Contains(sources, i) {
+			access = readOnly
+		}
+		copies[i] = protected(t, shard, access)
+	}
+	return copies
+}
+
+func TestCallsTouchOnlyWhatTheyShould(t *testing.T) {
+	for _, shape := range shapes {
+		code := newCode(t, shape.data, shape.parity)
+		want := modelStripe(shape.data, shape.parity, shape.size)
+		all := firstShards(len(want))
+
+		stripe := protectedStripe(t, want, all[:shape.data], all[shape.data:])
+		spoil(stripe[shape.data:]...)
+		must(t, code.Encode(stripe))
+		must(t, code.Update(0, stripe[0], protected(t, want[0], readOnly), stripe[shape.data:]))
+		wantEqual(t, stripe, want)
+
+		if shape.parity < 2 {
+			continue
+		}
+		missing, costs := all[:shape.parity/2], make([]uint64, len(want))
+		must(t, code.Verify(protectedStripe(t, want, all[len(missing):], nil), missing))
+
+		chosen, err := code.Choose(missing, costs)
+		must(t, err)
+		stripe = protectedStripe(t, want, chosen, missing)
+		spoil(stripe[:len(missing)]...)
+		must(t, code.Rebuild(stripe, missing, costs))
+		wantEqual(t, stripe[:len(missing)], want[:len(missing)])
+	}
+}
+
+func TestARefusedCallTouchesNothing(t *testing.T) {
+	code := newCode(t, 3, 2)
+	stripe, costs := protectedStripe(t, blank(5, 100), nil, nil), make([]uint64, 5)
+	if err := code.Rebuild(stripe, firstShards(3), costs); !errors.Is(err, ErrTooManyLosses) {
+		t.Errorf("got %v", err)
+	}
+
+	stripe[4] = stripe[3]
+	for i, err := range []error{
+		code.Encode(stripe),
+		code.Rebuild(stripe, []int{0}, costs),
+		code.Update(0, stripe[0], stripe[1], stripe[3:]),
+		code.Verify(stripe, nil),
+	} {
+		if !errors.Is(err, ErrOverlap) {
+			t.Errorf("call %d: got %v", i, err)
+		}
+	}
+}
+
+func TestEveryBitOfAnAddressAndASizeCounts(t *testing.T) {
+	const far = 1 << 32
+	code := newCode(t, 1, 1)
+	memory := reserve(t, far+10, readWrite)
+	must(t, code.Encode([][]byte{memory[:10], memory[far:]}))
+
+	if err := code.Encode([][]byte{memory, memory[far:]}); !errors.Is(err, ErrOverlap) {
+		t.Errorf("a buffer at the far end of another: got %v", err)
+	}
+	if err := code.Encode([][]byte{memory, make([]byte, 10)}); !errors.Is(err, ErrInvalidArgument) {
+		t.Errorf("sizes that differ by 4 GiB: got %v", err)
+	}
+}
+
+// repeating returns a buffer in which every chunk but the last is the same memory, so it's cheap to
+// write all of it.
+func repeating(t *testing.T, chunkSize, chunks int) []byte {
+	file, err := os.CreateTemp(t.TempDir(), "chunk")
+	must(t, err)
+	defer file.Close()
+	must(t, file.Truncate(int64(chunkSize)))
+
+	buffer := reserve(t, chunkSize*chunks, readWrite)
+	for i := range chunks - 1 {
+		_, _, errno := syscall.Syscall6(syscall.SYS_MMAP, uintptr(addressOf(buffer[i*chunkSize:])),
+			uintptr(chunkSize), readWrite, syscall.MAP_SHARED|syscall.MAP_FIXED, file.Fd(), 0)
+		if errno != 0 {
+			t.Fatal(errno)
+		}
+	}
+	return buffer
+}
+
+func TestShardsOfOver4GiB(t *testing.T) {
+	const chunkSize, chunks = 4 << 20, 1025
+	const last = chunkSize*chunks - 1
+	code := newCode(t, 1, 1)
+	stripe := [][]byte{reserve(t, last+1, readWrite), repeating(t, chunkSize, chunks)}
+	stripe[0][last] = 7
+
+	if err := code.Verify(stripe, nil); !errors.Is(err, ErrInconsistent) {
+		t.Fatalf("got %v", err)
+	}
+	must(t, code.Encode(stripe))
+	if stripe[1][last] != 7 || stripe[1][chunkSize-1] != 0 {
+		t.Fatal("the parity of one data shard should be a copy of it")
+	}
+}
