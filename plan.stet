@@ -54,6 +54,14 @@ export fn Plan.rebuild(layout: Layout, shards: [Span], missing: [Int], costs: [u
 
   claim if succeeds { is_valid }
   claim if is_valid and have_one_size(shards) { succeeds }
+
+  // Only the chosen and the missing need buffers of one size, so the other survivors' may be nil.
+  claim if is_valid and survivors.choose(layout, missing, costs) returns chosen {
+    spec are_alike = (every at in chosen { shards[at].size == shards[missing[0]].size })
+      and every at in missing { shards[at].size == shards[missing[0]].size }
+    if are_alike { succeeds }
+  }
+
   claim if succeeds {
     result.sources == positions(survivors.choose(layout, missing, costs))
   }

@@ -20,6 +20,11 @@ pub spec fn is_sufficient(layout: Layout, missing: [Int], numbers: [u8]) -> Bool
     and every number in numbers { is_survivor(layout, missing, number) }
 }
 
+// Shard a costs less than shard b, or it costs the same and has the lower number.
+spec fn is_preferred(costs: [u64], a: u8, b: u8) -> Bool {
+  cost_of(costs, a) < cost_of(costs, b) or (cost_of(costs, a) == cost_of(costs, b) and a < b)
+}
+
 // Returns the survivors to read, cheapest first, or none at all if nothing is missing. Of two that
 // cost the same, the lower number comes first. There's a cost for each shard, and those of the
 // missing ones are ignored.
@@ -33,8 +38,14 @@ export fn choose(layout: Layout, missing: [Int], costs: [u64]) -> List<u8> fails
   claim if succeeds {
     every other: u8 {
       if is_survivor(layout, missing, other) and not result.has(other) {
-        every number in result { costs[number] <= costs[other] }
+        every number in result { is_preferred(costs, number, other) }
       }
+    }
+  }
+
+  claim if succeeds {
+    every j in 0..result.size {
+      every i in 0..j { is_preferred(costs, result[i], result[j]) }
     }
   }
 
@@ -54,6 +65,12 @@ pub fn remaining(layout: Layout, missing: [Int]) -> List<u8> fails Problem {
   claim succeeds == is_recoverable(layout, missing)
   claim if succeeds {
     result.size >= layout.data_shards and result.all_distinct(number => number)
+  }
+
+  claim if succeeds {
+    every j in 0..result.size {
+      every i in 0..j { result[i] < result[j] }
+    }
   }
 
   claim if succeeds {

@@ -29,3 +29,9 @@ test "no other set of enough survivors is cheaper" (prices: [u8; 7], gone: [u8; 
     }
   }
 }
+
+test "ties go to the lower numbers in the widest stripe too" {
+  costs = List.filled_by(256, i => u64(i % 2))
+  evens = List.filled_by(127, i => u8(2 + 2 * i))
+  expect choose(Layout.new(130, 126), [0], costs) == evens + [1, 3, 5]
+}
