@@ -25,6 +25,17 @@ pub data Plan {
   tile_size: Size,
 }
 
+// What the Go package's loop takes for granted of a plan for these buffers.
+pub spec fn Plan.fits(self, spans: [Span]) -> Bool {
+  @tile_size > 0
+    and @rows.size == @targets.size
+    and (every row in @rows { row.size == @sources.size and row.size > 0 })
+    and (every at in @sources + @targets { at < spans.size and spans[at].size == @size })
+    // Each target is written once, and writing it changes nothing that's still to be read.
+    and @targets.all_distinct(at => at)
+    and every at in @targets { not @sources.has(at) }
+}
+
 // Plans to compute the parity shards from the data shards. There's a buffer for each shard.
 export fn Plan.encode(layout: Layout, shards: [Span]) -> Plan fails Problem {
   claim succeeds == (shards.size == layout.total() and are_apart(shards) and have_one_size(shards))
@@ -37,6 +48,7 @@ export fn Plan.encode(layout: Layout, shards: [Span]) -> Plan fails Problem {
     every shard in shards { shard.size == result.size }
   }
 
+  claim if succeeds { result.fits(shards) }
   claim never panics
 
   buffers.check(shards, layout.total())
@@ -74,6 +86,7 @@ export fn Plan.rebuild(layout: Layout, shards: [Span], missing: [Int], costs: [u
     every at in result.sources + result.targets { shards[at].size == result.size }
   }
 
+  claim if succeeds { result.fits(shards) }
   claim never panics
 
   buffers.check(shards, layout.total())
@@ -97,6 +110,7 @@ export fn Plan.update(layout: Layout, shard: Int, parts: [Span]) -> Plan fails P
     every part in parts { part.size == result.size }
   }
 
+  claim if succeeds { result.fits(parts) }
   claim never panics
 
   if not (0 <= shard < layout.data_shards) { fail :not_a_data_shard(shard) }
