@@ -1,6 +1,10 @@
 // The vector loop that every shard's bytes go through.
 
+part proofs/kernel_steps
+
 import ./field
+import ./proofs/field_laws { times }
+import ./proofs/lagrange { weighted_sum }
 
 // One pass over the sources writes this many outputs. More wouldn't fit in AVX2's registers.
 export const outputs_per_pass = 4
@@ -19,6 +23,21 @@ type Block = [u8; block_size]
 // Whether a sum replaces an output's bytes, or is added to them.
 pub type Mode = replace | add
 
+// What an output's byte becomes.
+pub spec fn stored(mode: Mode, before: u8, sum: u8) -> u8 {
+  match mode {
+    :replace => sum
+    :add => before ^ sum
+  }
+}
+
+// A byte from each buffer, all at the same offset.
+pub spec fn column_at(buffers: [[u8]], at: Int) -> [u8] {
+  buffers.map(buffer => byte_at(buffer, at))
+}
+
+pub spec fn byte_at(bytes: [u8], at: Int) -> u8 { bytes.get(at) else 0 }
+
 // A weight's products with each value of a byte's low half, and of its high half. A lookup in 16
 // bytes is one instruction for a whole vector.
 data Products { low: [u8; 16], high: [u8; 16] }
@@ -35,6 +54,22 @@ fn make_products() -> [Products; 256] {
   }
 
   table
+}
+
+// What `combine` does to output i, said a byte at a time.
+pub spec fn is_combined(
+  sources: [[u8]],
+  offset: Int,
+  rows: [List<u8>],
+  mode: Mode,
+  i: Int,
+  before: [u8],
+  after: [u8],
+) -> Bool {
+  if not (0 <= i < rows.size) { return after == before }
+  after.size == before.size and every k in 0..after.size {
+    after[k] == stored(mode, before[k], weighted_sum(rows[i], column_at(sources, offset + k)))
+  }
 }
 
 // For each row of weights, writes the weighted sum of the sources to the next of a, b, c and d. The
@@ -57,8 +92,20 @@ pub fn combine(
   require rows.size < 2 or b.size == a.size
   require rows.size < 3 or c.size == a.size
   require rows.size < 4 or d.size == a.size
+  claim is_combined(sources, offset, rows, mode, 0, old a, a)
+  claim is_combined(sources, offset, rows, mode, 1, old b, b)
+  claim is_combined(sources, offset, rows, mode, 2, old c, c)
+  claim is_combined(sources, offset, rows, mode, 3, old d, d)
+  claim never panics
+  claim terminates
 
   for first in 0..sources.size by batch_size {
+    invariant has_sources(sources, offset, rows, mode, first, 0, old a, a)
+    invariant has_sources(sources, offset, rows, mode, first, 1, old b, b)
+    invariant has_sources(sources, offset, rows, mode, first, 2, old c, c)
+    invariant has_sources(sources, offset, rows, mode, first, 3, old d, d)
+
+    spec before = (a, b, c, d)
     batch = sources[first..].first_items(batch_size)
     how: Mode = if first == 0 { mode } else { :add }
     match rows.size {
@@ -67,6 +114,11 @@ pub fn combine(
       3 => combine_batch<3>(batch, offset, rows, first, how, edit a, edit b, edit c, edit d)
       else => combine_batch<4>(batch, offset, rows, first, how, edit a, edit b, edit c, edit d)
     }
+
+    proof one_more_batch(sources, offset, rows, mode, first, batch, a.size, 0, old a, before.0, a)
+    proof one_more_batch(sources, offset, rows, mode, first, batch, a.size, 1, old b, before.1, b)
+    proof one_more_batch(sources, offset, rows, mode, first, batch, a.size, 2, old c, before.2, c)
+    proof one_more_batch(sources, offset, rows, mode, first, batch, a.size, 3, old d, before.3, d)
   }
 }
 
@@ -83,17 +135,39 @@ simd fn combine_batch<n>(
   edit d: [u8],
 ) {
   require sources.size <= batch_size
+  proved require rows.size == n, every row in rows { first_column + sources.size <= row.size }
+  proved require n < 2 or b.size == a.size, n < 3 or c.size == a.size, n < 4 or d.size == a.size
+  claim has_batch(sources, offset, rows, first_column, mode, a.size, 0, old a, a)
+  claim has_batch(sources, offset, rows, first_column, mode, a.size, 1, old b, b)
+  claim has_batch(sources, offset, rows, first_column, mode, a.size, 2, old c, c)
+  claim has_batch(sources, offset, rows, first_column, mode, a.size, 3, old d, d)
 
   // The inner loop wants each source's weights side by side.
   var columns = [[u8(0); n]; batch_size]
   for j in 0..sources.size {
+    invariant every i in 0..j {
+      every row in 0..n { columns[i][row] == rows[row][first_column + i] }
+    }
+
     for row in 0..n { columns[j][row] = rows[row][first_column + j] }
   }
 
   var at: Size = 0
   while at + block_size <= a.size {
+    invariant at <= a.size
+    invariant has_batch(sources, offset, rows, first_column, mode, at, 0, old a, a)
+    invariant has_batch(sources, offset, rows, first_column, mode, at, 1, old b, b)
+    invariant has_batch(sources, offset, rows, first_column, mode, at, 2, old c, c)
+    invariant has_batch(sources, offset, rows, first_column, mode, at, 3, old d, d)
+
     var sums = [[u8(0); block_size]; n]
     for j, source in sources {
+      invariant every row in 0..n {
+        every k in 0..block_size {
+          sums[row][k] == batch_sum(sources, rows[row], first_column, offset + at + k, j)
+        }
+      }
+
       source.prefetch(offset + at + prefetch_distance)
       add_products<n>(edit sums, source[offset + at..offset + at + block_size], columns[j])
     }
@@ -108,6 +182,12 @@ simd fn combine_batch<n>(
   rest = a.size - at
   var sums = [[u8(0); block_size]; n], padded: Block = [0; block_size]
   for j, source in sources {
+    invariant every row in 0..n {
+      every k in 0..rest {
+        sums[row][k] == batch_sum(sources, rows[row], first_column, offset + at + k, j)
+      }
+    }
+
     padded[..rest].copy_from(source[offset + at..offset + a.size])
     add_products<n>(edit sums, padded, columns[j])
   }
@@ -117,6 +197,11 @@ simd fn combine_batch<n>(
 
 inline fn add_products<n>(edit sums: [Block; n], bytes: [u8], weights: [u8; n]) {
   require bytes.size == block_size
+  claim every row in 0..n {
+    every k in 0..block_size {
+      sums[row][k] == (old sums)[row][k] ^ times(weights[row], bytes[k])
+    }
+  }
 
   // A lookup masks its index anyway, so the low halves aren't masked here too.
   var lows: Block = [0; block_size], highs: Block = [0; block_size]
@@ -126,9 +211,27 @@ inline fn add_products<n>(edit sums: [Block; n], bytes: [u8], weights: [u8; n]) 
   }
 
   for row in 0..n {
+    invariant every r in 0..n {
+      every k in 0..block_size {
+        sums[r][k]
+          == if r < row { (old sums)[r][k] ^ times(weights[r], bytes[k]) } else { (old sums)[r][k] }
+      }
+    }
+
+    spec before = sums
     low = products[weights[row]].low
     high = products[weights[row]].high
-    for k in 0..block_size { sums[row][k] ^= low[lows[k] & 15] ^ high[highs[k] & 15] }
+    for k in 0..block_size {
+      invariant every r in 0..n { r == row or sums[r] == before[r] }
+      invariant every i in 0..k {
+        sums[row][i] == before[row][i] ^ times(weights[row], bytes[i])
+      }
+
+      invariant every i in k..block_size { sums[row][i] == before[row][i] }
+
+      proof lookup_multiplies(weights[row], bytes[k])
+      sums[row][k] ^= low[lows[k] & 15] ^ high[highs[k] & 15]
+    }
   }
 }
 
@@ -142,6 +245,11 @@ inline fn store_all<n>(
   edit c: [u8],
   edit d: [u8],
 ) {
+  claim has_block(sums, mode, at, count, 0, old a, a)
+  claim has_block(sums, mode, at, count, 1, old b, b)
+  claim has_block(sums, mode, at, count, 2, old c, c)
+  claim has_block(sums, mode, at, count, 3, old d, d)
+
   for row in 0..n {
     match row {
       0 => store(sums[row], mode, edit a[at..at + count])
@@ -154,6 +262,7 @@ inline fn store_all<n>(
 
 inline fn store(sum: Block, mode: Mode, edit out: [u8]) {
   require out.size <= block_size
+  claim every k in 0..out.size { out[k] == stored(mode, (old out)[k], sum[k]) }
 
   match mode {
     :replace => for k in 0..out.size { out[k] = sum[k] }

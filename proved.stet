@@ -2,6 +2,7 @@
 // so these speak of a column: one byte from each buffer, all at the same offset.
 
 import ./buffers { Span }
+import ./kernel { byte_at }
 import ./layout { Layout }
 import ./plan { Plan }
 import ./proofs/lagrange {
@@ -21,8 +22,6 @@ pub spec fn written(job: Plan, column: [u8], t: Int) -> u8 {
 }
 
 spec fn picked(column: [u8], positions: [Size]) -> [u8] { positions.map(at => byte_at(column, at)) }
-
-spec fn byte_at(column: [u8], at: Int) -> u8 { column.get(at) else 0 }
 
 // Running the plan on `column` gives each of its targets the byte that it has in `expected`.
 pub spec fn gives(job: Plan, column: [u8], expected: [u8]) -> Bool {
