@@ -2,7 +2,7 @@
 // so these speak of a column: one byte from each buffer, all at the same offset.
 
 import ./buffers { Span }
-import ./kernel { byte_at }
+import ./kernel { byte_at, column_at }
 import ./layout { Layout }
 import ./plan { Plan }
 import ./proofs/lagrange {
@@ -11,7 +11,7 @@ import ./proofs/lagrange {
 import ./proofs/polynomials { value_at }
 import ./survivors
 
-// The byte that running a plan writes to its target t. That the kernel does this is only tested.
+// The byte that running a plan writes to its target t, as `run_writes_the_plan` proves.
 pub spec fn written(job: Plan, column: [u8], t: Int) -> u8 {
   if not (0 <= t < job.rows.size and t < job.targets.size) { return 0 }
   sum = weighted_sum(job.rows[t], picked(column, job.sources))
@@ -22,6 +22,64 @@ pub spec fn written(job: Plan, column: [u8], t: Int) -> u8 {
 }
 
 spec fn picked(column: [u8], positions: [Size]) -> [u8] { positions.map(at => byte_at(column, at)) }
+
+// One call of `Plan.run`, with the arguments that the Go package lends it from a call's buffers. It
+// doesn't panic, and each byte that it's lent becomes the one that `written` says.
+pub fn run_writes_the_plan(
+  job: Plan,
+  spans: [Span],
+  buffers: [[u8]],
+  sources: [[u8]],
+  first: Size,
+  offset: Size,
+  edit a: [u8],
+  edit b: [u8],
+  edit c: [u8],
+  edit d: [u8],
+) {
+  proved require job.fits(spans), first < job.targets.size, offset + a.size <= job.size
+  proved require buffers.size == spans.size, every i, span in spans { buffers[i].size == span.size }
+  proved require sources.size == job.sources.size,
+    every j, at in job.sources { sources[j] == buffers[at] }
+  proved require is_lent(job, buffers, first, offset, a.size, a)
+  proved require is_lent(job, buffers, first + 1, offset, a.size, b)
+  proved require is_lent(job, buffers, first + 2, offset, a.size, c)
+  proved require is_lent(job, buffers, first + 3, offset, a.size, d)
+  claim is_written(job, buffers, first, offset, old a, a)
+  claim is_written(job, buffers, first + 1, offset, old b, b)
+  claim is_written(job, buffers, first + 2, offset, old c, c)
+  claim is_written(job, buffers, first + 3, offset, old d, d)
+  claim never panics
+  claim terminates
+
+  prove every k in 0..a.size {
+    column_at(sources, offset + k) == picked(column_at(buffers, offset + k), job.sources)
+  }
+
+  job.run(sources, first, offset, edit a, edit b, edit c, edit d)
+}
+
+// If there's a target t, the tile is `size` of its bytes from `offset` on.
+spec fn is_lent(job: Plan, buffers: [[u8]], t: Int, offset: Int, size: Int, tile: [u8]) -> Bool {
+  if not (0 <= t < job.targets.size) { return true }
+  tile.size == size and every k in 0..size {
+    tile[k] == byte_at(column_at(buffers, offset + k), job.targets[t])
+  }
+}
+
+// If there's a target t, the tile now has the plan's bytes for it. If not, it's as it was.
+spec fn is_written(
+  job: Plan,
+  buffers: [[u8]],
+  t: Int,
+  offset: Int,
+  before: [u8],
+  tile: [u8],
+) -> Bool {
+  if not (0 <= t < job.targets.size) { return tile == before }
+  tile.size == before.size
+    and every k in 0..tile.size { tile[k] == written(job, column_at(buffers, offset + k), t) }
+}
 
 // Running the plan on `column` gives each of its targets the byte that it has in `expected`.
 pub spec fn gives(job: Plan, column: [u8], expected: [u8]) -> Bool {
