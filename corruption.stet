@@ -1,10 +1,14 @@
 // Uses spare parity to find a shard whose bytes are wrong. Nothing here writes to a shard.
 
+part proofs/corruption_steps
+
 import ./buffers { Span }
 import ./interpolation
-import ./kernel { outputs_per_pass }
+import ./kernel { byte_at, column_at, outputs_per_pass }
 import ./layout { Layout, positions }
 import ./problem { Problem }
+import ./proofs/lagrange { is_row, sum_is_value, through, weighted_sum }
+import ./proofs/polynomials { value_at }
 import ./survivors
 
 // How many bytes of each spare shard are worked out at a time. The scratch space stays in cache.
@@ -16,6 +20,22 @@ pub type Verdict =
   | corrupt(u8)
   // The shards disagree, and either there's only one spare, or no single shard explains it.
   | inconsistent
+
+// In this column, the shards with these numbers all lie on the polynomial through the first
+// `data_shards` of them.
+pub spec fn agree_in(layout: Layout, column: [u8], numbers: [u8]) -> Bool {
+  numbers.size >= layout.data_shards and every spare in numbers[layout.data_shards..] {
+    is_predicted(column, numbers[..layout.data_shards], spare)
+  }
+}
+
+spec fn is_predicted(column: [u8], basis: [u8], number: u8) -> Bool {
+  byte_at(column, number) == value_at(through(basis, bytes_of(column, basis)), number)
+}
+
+spec fn bytes_of(column: [u8], numbers: [u8]) -> [u8] {
+  numbers.map(number => byte_at(column, number))
+}
 
 // Checks the shards that aren't missing against each other. There's a buffer and its address for
 // each shard, and those of the missing ones may have any size.
@@ -50,14 +70,35 @@ export fn verify(layout: Layout, shards: [[u8]], addresses: [u64], missing: [Int
 // Returns an offset in start..end at which the shards with these numbers disagree, if there is one.
 // It works out the spare ones from the first `data_shards` of them, and compares.
 fn find_mismatch(layout: Layout, shards: [[u8]], numbers: [u8], start: Size, end: Size) -> Size? {
+  proved require numbers.size >= layout.data_shards, numbers.all_distinct(number => number)
+  proved require start <= end,
+    every number in numbers { number < shards.size and end <= shards[number].size }
+  claim if result is some(at) {
+    start <= at < end and not agree_in(layout, column_at(shards, at), numbers)
+  }
+
+  claim if result is none {
+    every at in start..end { agree_in(layout, column_at(shards, at), numbers) }
+  }
+
+  claim never panics
+
   (basis, spares) = (numbers[..layout.data_shards], numbers[layout.data_shards..])
   sources = basis.map(number => shards[number])
   rows = interpolation.weights(basis, spares)
   var expected = List.filled(outputs_per_pass, List.filled(min(tile_size, end - start), u8(0)))
 
   for at in start..end by tile_size {
+    invariant expected.size == outputs_per_pass
+    invariant every tile in expected { tile.size == min(tile_size, end - start) }
+    invariant spares_match(shards, basis, spares, spares.size, start, at)
+
     size = min(tile_size, end - at)
     for first in 0..spares.size by outputs_per_pass {
+      invariant expected.size == outputs_per_pass
+      invariant every tile in expected { tile.size == min(tile_size, end - start) }
+      invariant spares_match(shards, basis, spares, first, at, at + size)
+
       // allow(slow-guard): it checks the size of each source once for a tile.
       kernel.combine(
         sources,
@@ -71,6 +112,21 @@ fn find_mismatch(layout: Layout, shards: [[u8]], numbers: [u8], start: Size, end
       )
 
       for i, spare in spares[first..].first_items(outputs_per_pass) {
+        invariant spares_match(shards, basis, spares, first + i, at, at + size)
+
+        prove every k in 0..size {
+          expected[i][k] == weighted_sum(rows[first + i], column_at(sources, at + k))
+        } by {
+          cases i
+        }
+
+        prove every k in at..at + size {
+          is_predicted(column_at(shards, k), basis, spare)
+            == (expected[i][k - at] == shards[spare][k])
+        } by {
+          sum_predicts(shards, basis, sources, spare, rows[first + i], k)
+        }
+
         difference = first_difference(expected[i][..size], shards[spare][at..at + size])
         if difference is some(position) { return at + position }
       }
@@ -82,6 +138,7 @@ fn find_mismatch(layout: Layout, shards: [[u8]], numbers: [u8], start: Size, end
 
 fn first_difference(a: [u8], b: [u8]) -> Size? {
   require a.size == b.size
+  claim if result is some(at) { at < a.size and a[at] != b[at] } else { a == b }
 
   // Nearly every tile matches, and comparing it whole is much faster than the loop.
   if a == b { return none }
