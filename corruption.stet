@@ -2,7 +2,7 @@
 
 part proofs/corruption_steps
 
-import ./buffers { Span }
+import ./buffers { Span, are_apart }
 import ./interpolation
 import ./kernel { byte_at, column_at, outputs_per_pass }
 import ./layout { Layout, positions }
@@ -21,6 +21,11 @@ pub type Verdict =
   // The shards disagree, and either there's only one spare, or no single shard explains it.
   | inconsistent
 
+// The shards with these numbers agree in each of their `size` columns.
+pub spec fn agree(layout: Layout, shards: [[u8]], numbers: [u8], size: Int) -> Bool {
+  every at in 0..size { agree_in(layout, column_at(shards, at), numbers) }
+}
+
 // In this column, the shards with these numbers all lie on the polynomial through the first
 // `data_shards` of them.
 pub spec fn agree_in(layout: Layout, column: [u8], numbers: [u8]) -> Bool {
@@ -37,14 +42,42 @@ spec fn bytes_of(column: [u8], numbers: [u8]) -> [u8] {
   numbers.map(number => byte_at(column, number))
 }
 
+pub spec fn all_but(numbers: [u8], left_out: u8) -> [u8] {
+  numbers.filter(number => number != left_out)
+}
+
 // Checks the shards that aren't missing against each other. There's a buffer and its address for
-// each shard, and those of the missing ones may have any size.
+// each shard, and those of the missing ones may have any size. proved.stet says what the verdict
+// means for a stripe that was encoded and then damaged.
 export fn verify(layout: Layout, shards: [[u8]], addresses: [u64], missing: [Int]) -> Verdict
     fails Problem {
   require addresses.size == shards.size
+  claim succeeds
+    == (shards.size == layout.total()
+      and are_apart(spans_of(shards, addresses))
+      and survivors.remaining(layout, missing) returns present
+      and present.size > layout.data_shards
+      and every number in present { shards[number].size == shards[present[0]].size })
+  claim if succeeds and survivors.remaining(layout, missing) returns present {
+    spec size = shards[present[0]].size
+    spec can_blame = present.size >= layout.data_shards + 2
+    match result {
+      :consistent => agree(layout, shards, present, size)
+      :corrupt(culprit) => not agree(layout, shards, present, size)
+        and can_blame
+        and present.has(culprit)
+        and agree(layout, shards, all_but(present, culprit), size)
+      :inconsistent => not agree(layout, shards, present, size) and every suspect in present {
+        not (can_blame and agree(layout, shards, all_but(present, suspect), size))
+      }
+    }
+  }
+
+  claim never panics
+  claim terminates
 
   // A buffer that's passed for two shards would get a healthy one blamed.
-  spans = List.filled_by(shards.size, i => Span { address: addresses[i], size: shards[i].size })
+  spans = spans_of(shards, addresses)
   buffers.check(spans, layout.total())
   present = survivors.remaining(layout, missing)
   spare = present.size - layout.data_shards
@@ -56,8 +89,13 @@ export fn verify(layout: Layout, shards: [[u8]], addresses: [u64], missing: [Int
   // With one spare, leaving out any shard at all makes the rest agree.
   if spare == 1 { return :inconsistent }
 
-  for suspect in present {
+  for i, suspect in present {
+    invariant every cleared in present[..i] {
+      not agree(layout, shards, all_but(present, cleared), size)
+    }
+
     others = present.filter(number => number != suspect)
+    proof one_is_left_out(present, suspect)
 
     // The byte that's known to be wrong clears an innocent shard quickly.
     if find_mismatch(layout, shards, others, offset, offset + 1) is not none { continue }
@@ -65,6 +103,14 @@ export fn verify(layout: Layout, shards: [[u8]], addresses: [u64], missing: [Int
   }
 
   :inconsistent
+}
+
+fn spans_of(shards: [[u8]], addresses: [u64]) -> List<Span> {
+  require addresses.size == shards.size
+  claim result.size == shards.size
+  claim every i, span in result { span.address == addresses[i] and span.size == shards[i].size }
+
+  List.filled_by(shards.size, i => Span { address: addresses[i], size: shards[i].size })
 }
 
 // Returns an offset in start..end at which the shards with these numbers disagree, if there is one.

@@ -43,6 +43,14 @@ test "a second corrupt shard in another tile is noticed" {
   expect verdict(2, stripe, []) == :inconsistent
 }
 
+// The first spare is compared first, so the mismatch that's found isn't the earliest.
+test "a second corrupt shard before the first mismatch found is noticed" {
+  var stripe = random_stripe(7, 4, 6, 101)
+  stripe[4][100] ^= 1
+  stripe[5][5] ^= 1
+  expect verdict(4, stripe, []) == :inconsistent
+}
+
 test "with three spares, two corrupt shards never pass for one" {
   var stripe = random_stripe(5, 3, 6, 1)
   stripe[0][0] ^= 1

@@ -30,3 +30,19 @@ proof fn sum_predicts(shards: [[u8]], basis: [u8], sources: [[u8]], spare: u8, r
 
   sum_is_value(basis, column_at(sources, at), spare, row)
 }
+
+// Leaving out one shard leaves each of the others, once.
+pub proof fn one_is_left_out(numbers: [u8], left_out: u8) {
+  require numbers.all_distinct(number => number)
+  claim all_but(numbers, left_out).size == numbers.size - if numbers.has(left_out) { 1 } else { 0 }
+  claim all_but(numbers, left_out).all_distinct(number => number)
+  claim every number: u8 {
+    all_but(numbers, left_out).has(number) == (numbers.has(number) and number != left_out)
+  }
+
+  if numbers.last() is some(last) {
+    earlier = numbers[..numbers.size - 1]
+    prove numbers == earlier + [last]
+    one_is_left_out(earlier, left_out)
+  }
+}
