@@ -7,8 +7,8 @@ import ./interpolation
 import ./kernel { byte_at, column_at, outputs_per_pass }
 import ./layout { Layout, positions }
 import ./problem { Problem }
-import ./proofs/lagrange { is_row, sum_is_value, through, weighted_sum }
-import ./proofs/polynomials { value_at }
+import ./proofs/lagrange { is_row, passes_through, sum_is_value, through, weighted_sum }
+import ./proofs/polynomials { points_decide, value_at }
 import ./survivors
 
 // How many bytes of each spare shard are worked out at a time. The scratch space stays in cache.
@@ -44,6 +44,11 @@ spec fn bytes_of(column: [u8], numbers: [u8]) -> [u8] {
 
 pub spec fn all_but(numbers: [u8], left_out: u8) -> [u8] {
   numbers.filter(number => number != left_out)
+}
+
+// How many of these shards have a byte in `column` that isn't the one in `right`.
+pub spec fn wrong_count(column: [u8], right: [u8], numbers: [u8]) -> Int {
+  numbers.count(number => byte_at(column, number) != byte_at(right, number))
 }
 
 // Checks the shards that aren't missing against each other. There's a buffer and its address for

@@ -1,7 +1,12 @@
-// Proves that the plans give the right bytes. Each offset in a stripe is independent of the others,
-// so these speak of a column: one byte from each buffer, all at the same offset.
+// Proves that the calls write the right bytes, and that `verify` tells the truth. Each offset in a
+// stripe is independent of the others, so these speak of a column: one byte from each buffer, all
+// at the same offset.
 
 import ./buffers { Span }
+import ./corruption {
+  agree, agree_in, agrees_if_right, all_but, few_wrong_bytes_show, fewer_are_wrong, one_is_left_out,
+  verify, wrong_count,
+}
 import ./kernel { byte_at, column_at }
 import ./layout { Layout }
 import ./plan { Plan }
@@ -89,6 +94,37 @@ pub spec fn gives(job: Plan, column: [u8], expected: [u8]) -> Bool {
 // The column's parity is what encoding its data gives.
 pub spec fn is_encoded(encoding: Plan, column: [u8]) -> Bool { gives(encoding, column, column) }
 
+// Shard i's byte is the value at i of the polynomial through the data shards' bytes.
+spec fn is_on_polynomial(layout: Layout, column: [u8]) -> Bool {
+  column.size == layout.total() and every i, byte in column {
+    byte == value_at(through(layout.data_numbers(), column[..layout.data_shards]), u8(i))
+  }
+}
+
+// This is the format of the parity on disk, which can never change.
+pub proof fn encoding_follows_a_polynomial(layout: Layout, encoded: [Span], column: [u8]) {
+  require column.size == layout.total()
+  claim if Plan.encode(layout, encoded) returns encoding and is_encoded(encoding, column) {
+    is_on_polynomial(layout, column)
+  }
+
+  if Plan.encode(layout, encoded) returns encoding and is_encoded(encoding, column) {
+    points = layout.data_numbers()
+    values = column[..layout.data_shards]
+    prove picked(column, encoding.sources) == values
+    prove every i in 0..layout.total() {
+      column[i] == value_at(through(points, values), u8(i))
+    } by {
+      if i < layout.data_shards {
+        passes_through(points, values, i)
+      } else {
+        prove encoding.targets[i - layout.data_shards] == i
+        sum_is_value(points, values, u8(i), encoding.rows[i - layout.data_shards])
+      }
+    }
+  }
+}
+
 // Whatever the missing shards' buffers hold, a rebuild gives each of them its original byte. Only
 // the chosen survivors have to be intact.
 pub proof fn rebuild_restores_every_byte(
@@ -111,19 +147,8 @@ pub proof fn rebuild_restores_every_byte(
   if Plan.encode(layout, encoded) returns encoding
       and Plan.rebuild(layout, rebuilt, missing, costs) returns rebuilding
       and is_encoded(encoding, original) {
-    points = layout.data_numbers()
-    values = original[..layout.data_shards]
-    p = through(points, values)
-    prove picked(original, encoding.sources) == values
-    prove every i in 0..layout.total() { original[i] == value_at(p, u8(i)) } by {
-      if i < layout.data_shards {
-        passes_through(points, values, i)
-      } else {
-        prove encoding.targets[i - layout.data_shards] == i
-        sum_is_value(points, values, u8(i), encoding.rows[i - layout.data_shards])
-      }
-    }
-
+    encoding_follows_a_polynomial(layout, encoded, original)
+    p = through(layout.data_numbers(), original[..layout.data_shards])
     if survivors.choose(layout, missing, costs) returns chosen {
       prove every t, target in rebuilding.targets {
         weighted_sum(rebuilding.rows[t], picked(original, rebuilding.sources)) == original[target]
@@ -169,5 +194,144 @@ pub proof fn update_equals_encoding(
     prove byte_at(parts, updating.targets[t]) == weighted_sum(encoding.rows[t], values)
     sum_of_two(weight, column[shard], byte)
     one_term_changes(encoding.rows[t], values, shard, byte)
+  }
+}
+
+// `original` is a stripe as it was encoded, and the shards that are present still have its size.
+pub spec fn was_encoded(encoding: Plan, original: [[u8]], shards: [[u8]], present: [u8]) -> Bool {
+  (every at in 0..encoding.size { is_encoded(encoding, column_at(original, at)) })
+    and every number in present {
+      number < shards.size
+        and number < original.size
+        and shards[number].size == encoding.size
+        and original[number].size == encoding.size
+    }
+}
+
+// Damage isn't missed at an offset that has no more wrong bytes than there are spares. If it has
+// fewer, and a shard is blamed, then no other shard is wrong there.
+pub proof fn verify_misses_no_damage(
+  layout: Layout,
+  encoded: [Span],
+  original: [[u8]],
+  shards: [[u8]],
+  addresses: [u64],
+  missing: [Int],
+  at: Size,
+) {
+  require original.size == layout.total(), addresses.size == shards.size
+  claim if Plan.encode(layout, encoded) returns encoding
+      and survivors.remaining(layout, missing) returns present
+      and was_encoded(encoding, original, shards, present)
+      and verify(layout, shards, addresses, missing) returns verdict
+      and at < encoding.size {
+    spec wrong = wrong_count(column_at(shards, at), column_at(original, at), present)
+    spec spare = present.size - layout.data_shards
+    match verdict {
+      :consistent => wrong == 0 or wrong > spare
+      :corrupt(blamed) => wrong >= spare or every number in present {
+        number == blamed or shards[number][at] == original[number][at]
+      }
+      :inconsistent => true
+    }
+  }
+
+  if Plan.encode(layout, encoded) returns encoding
+      and survivors.remaining(layout, missing) returns present
+      and was_encoded(encoding, original, shards, present)
+      and verify(layout, shards, addresses, missing) returns verdict
+      and at < encoding.size {
+    (column, right) = (column_at(shards, at), column_at(original, at))
+    encoding_follows_a_polynomial(layout, encoded, right)
+    p = through(layout.data_numbers(), right[..layout.data_shards])
+    few_wrong_bytes_show(layout, column, right, present, p)
+    if verdict is :corrupt(blamed) {
+      one_is_left_out(present, blamed)
+      fewer_are_wrong(column, right, present, blamed)
+      few_wrong_bytes_show(layout, column, right, all_but(present, blamed), p)
+    }
+  }
+}
+
+// Only `suspect` may have changed since the stripe was encoded. If it hasn't, or it's missing, the
+// stripe passes. Otherwise two spares name it, and one says just that something is wrong.
+pub proof fn verify_names_the_corrupt_shard(
+  layout: Layout,
+  encoded: [Span],
+  original: [[u8]],
+  shards: [[u8]],
+  addresses: [u64],
+  missing: [Int],
+  suspect: u8,
+) {
+  require original.size == layout.total(), addresses.size == shards.size
+  claim if Plan.encode(layout, encoded) returns encoding
+      and survivors.remaining(layout, missing) returns present
+      and was_encoded(encoding, original, shards, present)
+      and verify(layout, shards, addresses, missing) returns verdict
+      and (every number in present { number == suspect or shards[number] == original[number] }) {
+    if not present.has(suspect) or shards[suspect] == original[suspect] {
+      verdict is :consistent
+    } else if present.size - layout.data_shards >= 2 {
+      verdict is :corrupt(blamed) and blamed == suspect
+    } else {
+      verdict is :inconsistent
+    }
+  }
+
+  if Plan.encode(layout, encoded) returns encoding
+      and survivors.remaining(layout, missing) returns present
+      and was_encoded(encoding, original, shards, present)
+      and verify(layout, shards, addresses, missing) returns verdict
+      and (every number in present { number == suspect or shards[number] == original[number] }) {
+    if not present.has(suspect) or shards[suspect] == original[suspect] {
+      intact_shards_agree(layout, encoded, original, shards, present)
+    } else {
+      one_is_left_out(present, suspect)
+      intact_shards_agree(layout, encoded, original, shards, all_but(present, suspect))
+      prove every at in 0..encoding.size {
+        if shards[suspect][at] != original[suspect][at] {
+          verdict is not :consistent and (if verdict is :corrupt(blamed) { blamed == suspect })
+        }
+      } by {
+        fewer_are_wrong(column_at(shards, at), column_at(original, at), present, suspect)
+        prove wrong_count(column_at(shards, at), column_at(original, at), present) == 1
+        verify_misses_no_damage(layout, encoded, original, shards, addresses, missing, at)
+      }
+    }
+  }
+}
+
+proof fn intact_shards_agree(
+  layout: Layout,
+  encoded: [Span],
+  original: [[u8]],
+  shards: [[u8]],
+  numbers: [u8],
+) {
+  require original.size == layout.total(),
+    numbers.size >= layout.data_shards,
+    numbers.all_distinct(number => number)
+  require every number in numbers {
+    number < shards.size and number < original.size and shards[number] == original[number]
+  }
+
+  claim if Plan.encode(layout, encoded) returns encoding
+      and was_encoded(encoding, original, shards, numbers) {
+    agree(layout, shards, numbers, encoding.size)
+  }
+
+  if Plan.encode(layout, encoded) returns encoding
+      and was_encoded(encoding, original, shards, numbers) {
+    prove every at in 0..encoding.size { agree_in(layout, column_at(shards, at), numbers) } by {
+      right = column_at(original, at)
+      encoding_follows_a_polynomial(layout, encoded, right)
+      agrees_if_right(
+        layout,
+        column_at(shards, at),
+        numbers,
+        through(layout.data_numbers(), right[..layout.data_shards]),
+      )
+    }
   }
 }

@@ -1,4 +1,4 @@
-// The terms and lemmas for the proof of `find_mismatch`. None of this is compiled.
+// The terms and lemmas for the proofs about `verify`. None of this is compiled.
 
 part of corruption
 
@@ -44,5 +44,80 @@ pub proof fn one_is_left_out(numbers: [u8], left_out: u8) {
     earlier = numbers[..numbers.size - 1]
     prove numbers == earlier + [last]
     one_is_left_out(earlier, left_out)
+  }
+}
+
+// Leaving out a shard takes its byte out of the count, if that's wrong.
+pub proof fn fewer_are_wrong(column: [u8], right: [u8], numbers: [u8], left_out: u8) {
+  require numbers.all_distinct(number => number)
+  claim wrong_count(column, right, numbers)
+    == wrong_count(column, right, all_but(numbers, left_out))
+      + if numbers.has(left_out) and byte_at(column, left_out) != byte_at(right, left_out) {
+        1
+      } else {
+        0
+      }
+
+  if numbers.last() is some(last) {
+    earlier = numbers[..numbers.size - 1]
+    prove numbers == earlier + [last]
+    fewer_are_wrong(column, right, earlier, left_out)
+  }
+}
+
+// Shards that lie on any one polynomial agree.
+pub proof fn agrees_if_right(layout: Layout, column: [u8], numbers: [u8], p: [u8]) {
+  require p.size <= layout.data_shards <= numbers.size, numbers.all_distinct(number => number)
+  require every number in numbers { byte_at(column, number) == value_at(p, number) }
+  claim agree_in(layout, column, numbers)
+
+  basis = numbers[..layout.data_shards]
+  basis_is_predicted(column, basis)
+  prove every spare in numbers { is_predicted(column, basis, spare) } by {
+    points_decide(p, through(basis, bytes_of(column, basis)), basis, spare)
+  }
+}
+
+// If the shards agree and `data_shards` of them are right, those fix the polynomial, so all are
+// right.
+pub proof fn few_wrong_bytes_show(
+  layout: Layout,
+  column: [u8],
+  right: [u8],
+  numbers: [u8],
+  p: [u8],
+) {
+  require p.size <= layout.data_shards, numbers.all_distinct(number => number)
+  require every number in numbers { byte_at(right, number) == value_at(p, number) }
+  claim if agree_in(layout, column, numbers)
+      and wrong_count(column, right, numbers) <= numbers.size - layout.data_shards {
+    every number in numbers { byte_at(column, number) == byte_at(right, number) }
+  }
+
+  if agree_in(layout, column, numbers)
+      and wrong_count(column, right, numbers) <= numbers.size - layout.data_shards {
+    basis = numbers[..layout.data_shards]
+    q = through(basis, bytes_of(column, basis))
+    intact = numbers.filter(number => byte_at(column, number) == byte_at(right, number))
+    basis_is_predicted(column, basis)
+    prove every i, number in numbers { byte_at(column, number) == value_at(q, number) } by {
+      if i >= layout.data_shards {
+        prove numbers[layout.data_shards..][i - layout.data_shards] == number
+      }
+    }
+
+    prove intact.size == numbers.size - wrong_count(column, right, numbers)
+    prove every number in numbers { value_at(p, number) == value_at(q, number) } by {
+      points_decide(p, q, intact, number)
+    }
+  }
+}
+
+proof fn basis_is_predicted(column: [u8], basis: [u8]) {
+  require basis.all_distinct(number => number)
+  claim every number in basis { is_predicted(column, basis, number) }
+
+  prove every i, number in basis { is_predicted(column, basis, number) } by {
+    passes_through(basis, bytes_of(column, basis), i)
   }
 }
