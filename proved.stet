@@ -94,6 +94,24 @@ pub spec fn gives(job: Plan, column: [u8], expected: [u8]) -> Bool {
 // The column's parity is what encoding its data gives.
 pub spec fn is_encoded(encoding: Plan, column: [u8]) -> Bool { gives(encoding, column, column) }
 
+// Whatever the parity buffers held, encoding leaves a column that the rules below apply to.
+pub proof fn encoding_gives_an_encoded_column(
+  layout: Layout,
+  encoded: [Span],
+  before: [u8],
+  after: [u8],
+) {
+  require before.size == layout.total(), after.size == layout.total()
+  require after[..layout.data_shards] == before[..layout.data_shards]
+  claim if Plan.encode(layout, encoded) returns encoding and gives(encoding, before, after) {
+    is_encoded(encoding, after)
+  }
+
+  if Plan.encode(layout, encoded) returns encoding {
+    prove picked(before, encoding.sources) == picked(after, encoding.sources)
+  }
+}
+
 // Shard i's byte is the value at i of the polynomial through the data shards' bytes.
 spec fn is_on_polynomial(layout: Layout, column: [u8]) -> Bool {
   column.size == layout.total() and every i, byte in column {
