@@ -49,11 +49,12 @@ func everyOutcome(t *testing.T) []trial {
 
 func TestNoCallKeepsMemory(t *testing.T) {
 	for _, trial := range everyOutcome(t) {
-		before := allocator.BlocksHeld()
-		if err := trial.call(); !errors.Is(err, trial.want) {
-			t.Errorf("%s: got %v, want %v", trial.name, err, trial.want)
-		}
-		if kept := allocator.BlocksHeld() - before; kept != 0 {
+		kept := allocator.BlocksKept(func() {
+			if err := trial.call(); !errors.Is(err, trial.want) {
+				t.Errorf("%s: got %v, want %v", trial.name, err, trial.want)
+			}
+		})
+		if kept != 0 {
 			t.Errorf("%s kept %d blocks", trial.name, kept)
 		}
 	}

@@ -3,24 +3,34 @@
 package allocator
 
 /*
-#include <stdatomic.h>
+#include <stdbool.h>
 #include <stdlib.h>
-#include "../../lib/shards.h"
 
-// Package shards defines this, and cgo first links each package by itself.
-#pragma weak shards_use_allocator
+// These repeat lib/shards_rt.h. That header is tied to one build of the library, and Go's cache
+// wouldn't notice a new one from this folder.
+typedef struct {
+	void *(*allocate)(size_t size);
+	void *(*allocate_zeros)(size_t size);
+	void *(*resize)(void *block, size_t size);
+	void (*release)(void *block);
+} shards_Allocator;
 
-static atomic_long blocks_held;
+// It's weak because package shards defines it, and cgo first links each package by itself.
+__attribute__((weak)) void shards_use_allocator(const shards_Allocator *allocator);
+
+// Nothing is counted unless a test asks, so that the benchmarks aren't slowed.
+static bool is_counting;
+static long blocks_held;
 
 // How many more requests are granted. If it's negative, there's no limit.
-static atomic_long requests_left = -1;
+static long requests_left = -1;
 
 static bool is_granted(void) {
 	return requests_left < 0 || (requests_left > 0 && requests_left-- > 0);
 }
 
 static void *counted(void *block) {
-	if (block) blocks_held++;
+	if (block && is_counting) blocks_held++;
 	return block;
 }
 
@@ -33,7 +43,7 @@ static void *resize(void *block, size_t size) {
 }
 
 static void release(void *block) {
-	if (block) blocks_held--;
+	if (block && is_counting) blocks_held--;
 	free(block);
 }
 
@@ -42,6 +52,7 @@ static void install(void) {
 	shards_use_allocator(&allocator);
 }
 
+static void count(bool is_on) { is_counting = is_on, blocks_held = 0; }
 static long held(void) { return blocks_held; }
 static void limit(long requests) { requests_left = requests; }
 */
@@ -50,8 +61,14 @@ import "C"
 // Install must be called before the library is.
 func Install() { C.install() }
 
-// BlocksHeld returns how many blocks the library has allocated and not freed.
-func BlocksHeld() int { return int(C.held()) }
+// BlocksKept runs a job, and returns how many blocks the library allocated in it and didn't free.
+// No other goroutine may be calling the library.
+func BlocksKept(job func()) int {
+	C.count(true)
+	defer C.count(false)
+	job()
+	return int(C.held())
+}
 
 // WithLimit runs a job, during which the library gets memory only this many times. No other
 // goroutine may be calling the library.
