@@ -140,13 +140,11 @@ fn find_mismatch(layout: Layout, shards: [[u8]], numbers: [u8], start: Size, end
   var expected = List.filled(outputs_per_pass, List.filled(min(tile_size, end - start), u8(0)))
 
   for at in start..end by tile_size {
-    invariant expected.size == outputs_per_pass
     invariant every tile in expected { tile.size == min(tile_size, end - start) }
     invariant spares_match(shards, basis, spares, spares.size, start, at)
 
     size = min(tile_size, end - at)
     for first in 0..spares.size by outputs_per_pass {
-      invariant expected.size == outputs_per_pass
       invariant every tile in expected { tile.size == min(tile_size, end - start) }
       invariant spares_match(shards, basis, spares, first, at, at + size)
 
@@ -165,10 +163,9 @@ fn find_mismatch(layout: Layout, shards: [[u8]], numbers: [u8], start: Size, end
       for i, spare in spares[first..].first_items(outputs_per_pass) {
         invariant spares_match(shards, basis, spares, first + i, at, at + size)
 
+        // The kernel has written the bytes that this spare should have.
         prove every k in 0..size {
           expected[i][k] == weighted_sum(rows[first + i], column_at(sources, at + k))
-        } by {
-          cases i
         }
 
         prove every k in at..at + size {

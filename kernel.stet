@@ -222,7 +222,6 @@ inline fn add_products<n>(edit sums: [Block; n], bytes: [u8], weights: [u8; n]) 
     low = products[weights[row]].low
     high = products[weights[row]].high
     for k in 0..block_size {
-      invariant every r in 0..n { r == row or sums[r] == before[r] }
       invariant every i in 0..k {
         sums[row][i] == before[row][i] ^ times(weights[row], bytes[i])
       }

@@ -42,7 +42,6 @@ pub proof fn one_is_left_out(numbers: [u8], left_out: u8) {
 
   if numbers.last() is some(last) {
     earlier = numbers[..numbers.size - 1]
-    prove numbers == earlier + [last]
     one_is_left_out(earlier, left_out)
   }
 }
@@ -60,7 +59,6 @@ pub proof fn fewer_are_wrong(column: [u8], right: [u8], numbers: [u8], left_out:
 
   if numbers.last() is some(last) {
     earlier = numbers[..numbers.size - 1]
-    prove numbers == earlier + [last]
     fewer_are_wrong(column, right, earlier, left_out)
   }
 }
@@ -100,13 +98,9 @@ pub proof fn few_wrong_bytes_show(
     q = through(basis, bytes_of(column, basis))
     intact = numbers.filter(number => byte_at(column, number) == byte_at(right, number))
     basis_is_predicted(column, basis)
-    prove every i, number in numbers { byte_at(column, number) == value_at(q, number) } by {
-      if i >= layout.data_shards {
-        prove numbers[layout.data_shards..][i - layout.data_shards] == number
-      }
-    }
 
-    prove intact.size == numbers.size - wrong_count(column, right, numbers)
+    // The intact shards lie on both p and q, and there are enough of them to make those the same.
+    prove intact.size >= layout.data_shards
     prove every number in numbers { value_at(p, number) == value_at(q, number) } by {
       points_decide(p, q, intact, number)
     }

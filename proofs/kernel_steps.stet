@@ -54,8 +54,6 @@ proof fn batch_carries_on(
     column = column_at(sources, at)
     last = first + count - 1
     batch_carries_on(sources, batch, row, first, at, count - 1)
-    prove column[..first + count][..last] == column[..last]
-    prove column[last] == byte_at(batch[count - 1], at)
     associates(
       weighted_sum(row, column[..first]),
       batch_sum(batch, row, first, at, count - 1),
