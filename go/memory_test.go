@@ -77,3 +77,15 @@ func TestRunningOutOfMemoryEndsOnlyTheCall(t *testing.T) {
 		}
 	}
 }
+
+// Memory runs out partway through making the plan.
+func TestAWideEncodeThatRunsOutOfMemoryKeepsNone(t *testing.T) {
+	code, stripe := newCode(t, 200, 56), blank(256, 1)
+	var err error
+	kept := allocator.BlocksKept(func() {
+		err = allocator.WithLimit(2, func() error { return code.Encode(stripe) })
+	})
+	if !errors.Is(err, ErrInternal) || kept != 0 {
+		t.Fatalf("got %v, and kept %d blocks", err, kept)
+	}
+}
