@@ -61,13 +61,22 @@ func TestNoCallKeepsMemory(t *testing.T) {
 }
 
 // Memory runs out at each of a call's requests in turn, until there's enough for it to finish.
+// However far the call got, it keeps none.
 func TestRunningOutOfMemoryEndsOnlyTheCall(t *testing.T) {
 	for _, trial := range everyOutcome(t) {
+		attempt := func(requests int) (err error) {
+			kept := allocator.BlocksKept(func() { err = allocator.WithLimit(requests, trial.call) })
+			if kept != 0 {
+				t.Errorf("%s, with %d requests granted: kept %d blocks", trial.name, requests, kept)
+			}
+			return err
+		}
+
 		requests := 0
-		err := allocator.WithLimit(requests, trial.call)
+		err := attempt(requests)
 		for errors.Is(err, ErrInternal) && requests < 1000 {
 			requests++
-			err = allocator.WithLimit(requests, trial.call)
+			err = attempt(requests)
 		}
 		if !errors.Is(err, trial.want) {
 			t.Errorf("%s, with %d requests granted: got %v, want %v", trial.name, requests, err, trial.want)
