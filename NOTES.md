@@ -16,7 +16,7 @@
 5. A call that succeeds writes only the shards that I asked for.
 6. If one shard is corrupt and two parity shards are spare, I'm told which. With one spare, I'm told
    that something is wrong, and no shard is blamed.
-7. A call keeps no memory, whether it succeeds or is refused.
+7. A call keeps no memory, however it ends.
 
 ## Other rules that a user would notice
 - Of two survivors that cost the same, the lower number is chosen, so data comes before parity.
@@ -28,5 +28,4 @@
   addresses isn't noticed.
 - A stripe may have no parity shards, and its shards may have no bytes.
 - If the library runs out of memory or meets a bug, the call returns `ErrInternal` and the daemon
-  goes on. That isn't a refusal: the call's targets may be partly written, and the scratch memory
-  that it held isn't freed.
+  goes on. That isn't a refusal: the call's targets may be partly written.

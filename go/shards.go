@@ -11,7 +11,12 @@ package shards
 // those inconsistent if two files see them.
 
 // #cgo LDFLAGS: ${SRCDIR}/lib/libshards.a
+// #include <stdlib.h>
 // #include "lib/shards.h"
+//
+// // The library keeps pointers to a heap, so it has to be in C's memory.
+// static shards_Heap *new_heap(void) { return calloc(1, sizeof(shards_Heap)); }
+// static void delete_heap(shards_Heap *heap) { shards_free_heap(heap), free(heap); }
 import "C"
 
 import (
@@ -31,42 +36,44 @@ type Code struct{ layout C.shards_Layout }
 
 // New returns the code for stripes of up to 256 shards, of which at least one is data.
 func New(dataShards, parityShards int) (*Code, error) {
+	heap := newHeap()
+	defer heap.free()
 	var result C.shards_LayoutOrProblem
-	err := call(func() status {
-		return C.shards_try_Layout_new(nil, C.int64_t(dataShards), C.int64_t(parityShards), &result)
+	err := heap.call(func() status {
+		return C.shards_try_Layout_new(heap.c, C.int64_t(dataShards), C.int64_t(parityShards), &result)
 	})
 	if err != nil {
 		return nil, err
 	}
 	if result.kind == C.shards_LayoutOrProblem_failed {
-		return nil, refusal(unsafe.Pointer(&result.anon0))
+		return nil, refusal(heap, unsafe.Pointer(&result.anon0))
 	}
 	return &Code{*(*C.shards_Layout)(unsafe.Pointer(&result.anon0))}, nil
 }
 
 // Encode fills the parity shards from the data shards. It takes a buffer for every shard.
 func (c *Code) Encode(shards [][]byte) error {
-	return planAndRun(shards, func(spans C.shards_SpanSlice, plan *C.shards_PlanOrProblem) status {
-		return C.shards_try_Plan_encode(nil, &c.layout, spans, plan)
+	return planAndRun(shards, func(heap heap, spans C.shards_SpanSlice, plan *C.shards_PlanOrProblem) status {
+		return C.shards_try_Plan_encode(heap.c, &c.layout, spans, plan)
 	})
 }
 
 // Choose returns the survivors that Rebuild will read, cheapest first, so that the caller can fetch
 // just those. It takes a cost for every shard, and ignores those of the missing ones.
 func (c *Code) Choose(missing []int, costs []uint64) ([]int, error) {
+	heap := newHeap()
+	defer heap.free()
 	var result C.shards_U8ListOrProblem
-	err := call(func() status {
-		return C.shards_try_choose(nil, &c.layout, intSlice(missing), u64Slice(costs), &result)
+	err := heap.call(func() status {
+		return C.shards_try_choose(heap.c, &c.layout, intSlice(missing), u64Slice(costs), &result)
 	})
 	if err != nil {
 		return nil, err
 	}
 	if result.kind == C.shards_U8ListOrProblem_failed {
-		return nil, refusal(unsafe.Pointer(&result.anon0))
+		return nil, refusal(heap, unsafe.Pointer(&result.anon0))
 	}
 	list := (*C.shards_U8List)(unsafe.Pointer(&result.anon0))
-	defer C.shards_drop_U8List(list)
-
 	chosen := make([]int, list.size)
 	for i, number := range unsafe.Slice(list.data, list.size) {
 		chosen[i] = int(number)
@@ -77,8 +84,8 @@ func (c *Code) Choose(missing []int, costs []uint64) ([]int, error) {
 // Rebuild fills the missing shards' buffers from the survivors that Choose names. Those and the
 // missing shards need buffers of one size. The others aren't read, and may be nil.
 func (c *Code) Rebuild(shards [][]byte, missing []int, costs []uint64) error {
-	return planAndRun(shards, func(spans C.shards_SpanSlice, plan *C.shards_PlanOrProblem) status {
-		return C.shards_try_Plan_rebuild(nil, &c.layout, spans, intSlice(missing), u64Slice(costs), plan)
+	return planAndRun(shards, func(heap heap, spans C.shards_SpanSlice, plan *C.shards_PlanOrProblem) status {
+		return C.shards_try_Plan_rebuild(heap.c, &c.layout, spans, intSlice(missing), u64Slice(costs), plan)
 	})
 }
 
@@ -87,8 +94,8 @@ func (c *Code) Rebuild(shards [][]byte, missing []int, costs []uint64) error {
 // every parity shard, and changes only the parity. In an error, the buffers are numbered in that order.
 func (c *Code) Update(shard int, before, after []byte, parity [][]byte) error {
 	parts := append([][]byte{before, after}, parity...)
-	return planAndRun(parts, func(spans C.shards_SpanSlice, plan *C.shards_PlanOrProblem) status {
-		return C.shards_try_Plan_update(nil, &c.layout, C.int64_t(shard), spans, plan)
+	return planAndRun(parts, func(heap heap, spans C.shards_SpanSlice, plan *C.shards_PlanOrProblem) status {
+		return C.shards_try_Plan_update(heap.c, &c.layout, C.int64_t(shard), spans, plan)
 	})
 }
 
@@ -106,16 +113,18 @@ func (c *Code) Verify(shards [][]byte, missing []int) error {
 		contents[i], addresses[i] = pinned(&pinner, shard), addressOf(shard)
 	}
 
+	heap := newHeap()
+	defer heap.free()
 	var result C.shards_VerdictOrProblem
-	err := call(func() status {
-		return C.shards_try_verify(nil, &c.layout, bytesSlice(contents), u64Slice(addresses),
+	err := heap.call(func() status {
+		return C.shards_try_verify(heap.c, &c.layout, bytesSlice(contents), u64Slice(addresses),
 			intSlice(missing), &result)
 	})
 	if err != nil {
 		return err
 	}
 	if result.kind == C.shards_VerdictOrProblem_failed {
-		return refusal(unsafe.Pointer(&result.anon0))
+		return refusal(heap, unsafe.Pointer(&result.anon0))
 	}
 	switch verdict := (*C.shards_Verdict)(unsafe.Pointer(&result.anon0)); verdict.kind {
 	case C.shards_Verdict_consistent:
@@ -129,21 +138,21 @@ func (c *Code) Verify(shards [][]byte, missing []int) error {
 
 // planAndRun has the library plan a job from where the buffers lie, and runs it unless it's refused.
 // This is the only way by which a buffer is written.
-func planAndRun(buffers [][]byte, makePlan func(C.shards_SpanSlice, *C.shards_PlanOrProblem) status) error {
+func planAndRun(buffers [][]byte, makePlan func(heap, C.shards_SpanSlice, *C.shards_PlanOrProblem) status) error {
+	heap := newHeap()
+	defer heap.free()
 	var result C.shards_PlanOrProblem
-	if err := call(func() status { return makePlan(spansOf(buffers), &result) }); err != nil {
+	if err := heap.call(func() status { return makePlan(heap, spansOf(buffers), &result) }); err != nil {
 		return err
 	}
 	if result.kind == C.shards_PlanOrProblem_failed {
-		return refusal(unsafe.Pointer(&result.anon0))
+		return refusal(heap, unsafe.Pointer(&result.anon0))
 	}
-	plan := (*C.shards_Plan)(unsafe.Pointer(&result.anon0))
-	defer C.shards_drop_Plan(plan)
-	return run(plan, buffers)
+	return run(heap, (*C.shards_Plan)(unsafe.Pointer(&result.anon0)), buffers)
 }
 
 // run lends the library the plan's targets, a tile at a time and four at a time.
-func run(plan *C.shards_Plan, buffers [][]byte) error {
+func run(heap heap, plan *C.shards_Plan, buffers [][]byte) error {
 	var pinner runtime.Pinner
 	defer pinner.Unpin()
 	sources := make([]C.shards_Bytes, plan.sources.size)
@@ -160,8 +169,8 @@ func run(plan *C.shards_Plan, buffers [][]byte) error {
 				tile := buffers[position][start:end]
 				out[i] = C.shards_MutableBytes{data: dataOf(tile), size: C.size_t(len(tile))}
 			}
-			err := call(func() status {
-				return C.shards_try_Plan_run(nil, plan, bytesSlice(sources), C.int64_t(first), start,
+			err := heap.call(func() status {
+				return C.shards_try_Plan_run(heap.c, plan, bytesSlice(sources), C.int64_t(first), start,
 					out[0], out[1], out[2], out[3])
 			})
 			if err != nil {
@@ -173,13 +182,12 @@ func run(plan *C.shards_Plan, buffers [][]byte) error {
 }
 
 // refusal makes an error from the union in a result that failed, which holds a Problem.
-func refusal(failed unsafe.Pointer) error {
+func refusal(heap heap, failed unsafe.Pointer) error {
 	problem := (*C.shards_Problem)(failed)
 	var text C.shards_Text
-	if err := call(func() status { return C.shards_try_describe(nil, problem, &text) }); err != nil {
+	if err := heap.call(func() status { return C.shards_try_describe(heap.c, problem, &text) }); err != nil {
 		return err
 	}
-	defer C.shards_drop_Text(&text)
 
 	kind := ErrInvalidArgument
 	switch problem.kind {
@@ -195,8 +203,26 @@ func refusal(failed unsafe.Pointer) error {
 
 type status = C.shards_TryStatus
 
-// call makes one call to the library, and returns ErrInternal if it stopped.
-func call(try func() status) error {
+// A heap holds all that the library allocates for one of this package's calls, results included.
+// Freeing it frees them all, even if the library stopped halfway.
+type heap struct{ c *C.shards_Heap }
+
+// If there's no memory for the heap itself, its first call says so.
+func newHeap() heap { return heap{C.new_heap()} }
+
+func (h heap) free() {
+	if h.c != nil {
+		C.delete_heap(h.c)
+	}
+}
+
+// call makes one call to the library, which must be given this heap. It returns ErrInternal if the
+// call stopped.
+func (h heap) call(try func() status) error {
+	if h.c == nil {
+		return fmt.Errorf("%w: out of memory", ErrInternal)
+	}
+
 	// The reason for a stop is kept for each thread.
 	runtime.LockOSThread()
 	defer runtime.UnlockOSThread()
