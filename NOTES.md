@@ -28,4 +28,5 @@
   addresses isn't noticed.
 - A stripe may have no parity shards, and its shards may have no bytes.
 - If the library runs out of memory or meets a bug, the call returns `ErrInternal` and the daemon
-  goes on. That isn't a refusal: the call's targets may be partly written.
+  goes on. Running out of memory changes none of my bytes. A bug may leave the call's targets partly
+  written.

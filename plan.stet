@@ -151,6 +151,9 @@ export fn Plan.run(
 ) {
   require first_target < @rows.size
 
+  // So running out of memory can't leave the targets half written.
+  claim never allocates
+
   rows = @rows[first_target..].first_items(outputs_per_pass)
 
   // allow(slow-guard): it checks the size of each source that the host passed, once for a tile.

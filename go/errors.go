@@ -17,7 +17,7 @@ var (
 	ErrInconsistent = errors.New("shards: the shards disagree")
 
 	// ErrInternal means that the library stopped: it ran out of memory, met a bug, or was given a
-	// Code that didn't come from New. The buffers that the call was to write may be partly written.
+	// Code that didn't come from New. Only a bug can leave a buffer partly written.
 	ErrInternal = errors.New("shards: internal error")
 )
 

@@ -1,7 +1,9 @@
 package shards
 
 import (
+	"bytes"
 	"errors"
+	"slices"
 	"testing"
 
 	"shards/internal/allocator"
@@ -84,6 +86,33 @@ func TestRunningOutOfMemoryEndsOnlyTheCall(t *testing.T) {
 		if requests == 0 {
 			t.Errorf("%s asked for no memory, so is the allocator installed?", trial.name)
 		}
+	}
+}
+
+// Each call has two passes over more than one tile, so there's somewhere for it to stop halfway.
+func TestRunningOutOfMemoryChangesNoByte(t *testing.T) {
+	const size = 300_000
+	code, costs := newCode(t, 4, 6), make([]uint64, 10)
+	for name, write := range map[string]func(stripe [][]byte) error{
+		"Encode":  code.Encode,
+		"Rebuild": func(stripe [][]byte) error { return code.Rebuild(stripe, firstShards(6), costs) },
+		"Update":  func(stripe [][]byte) error { return code.Update(0, stripe[0], stripe[1], stripe[4:]) },
+	} {
+		t.Run(name, func(t *testing.T) {
+			before := randomStripe(4, 6, size)
+			stripe := clone(before)
+			call := func() error { return write(stripe) }
+
+			err := allocator.WithLimit(0, call)
+			for requests := 1; errors.Is(err, ErrInternal) && requests < 1000; requests++ {
+				wantEqual(t, stripe, before)
+				err = allocator.WithLimit(requests, call)
+			}
+			must(t, err)
+			if slices.EqualFunc(stripe, before, bytes.Equal) {
+				t.Fatal("the call has nothing to change, so this tests nothing")
+			}
+		})
 	}
 }
 
