@@ -17,6 +17,8 @@
 6. If one shard is corrupt and two parity shards are spare, I'm told which. With one spare, I'm told
    that something is wrong, and no shard is blamed.
 7. A call keeps no memory, however it ends.
+8. The reason that I'm given for a refusal is true. I'm never told that I've lost too many shards
+   when I haven't.
 
 ## Other rules that a user would notice
 - Of two survivors that cost the same, the lower number is chosen, so data comes before parity.

@@ -20,9 +20,27 @@ spec fn share_a_byte(a: Span, b: Span) -> Bool {
   max(a.address, b.address) < min(a.address + a.size, b.address + b.size)
 }
 
+// The problem is one that these buffers really have, in a call that takes `needed` of them.
+pub spec fn have_problem(buffers: [Span], needed: Int, problem: Problem) -> Bool {
+  match problem {
+    :wrong_buffer_count(count) =>
+      count == Count { given: buffers.size, needed } and buffers.size != needed
+    :overlap(pair) =>
+      are_two_of(buffers, pair) and share_a_byte(buffers[pair.first], buffers[pair.second])
+    :sizes_differ(pair) =>
+      are_two_of(buffers, pair) and buffers[pair.first].size != buffers[pair.second].size
+    else => false
+  }
+}
+
+spec fn are_two_of(buffers: [Span], pair: Pair) -> Bool {
+  0 <= pair.first < buffers.size and 0 <= pair.second < buffers.size and pair.first != pair.second
+}
+
 // Fails unless there are `needed` buffers, and none overlaps another.
 pub fn check(buffers: [Span], needed: Size) fails Problem {
   claim succeeds == (buffers.size == needed and are_apart(buffers))
+  claim if fails Problem(problem) { have_problem(buffers, needed, problem) }
 
   if buffers.size != needed {
     fail :wrong_buffer_count(Count { given: buffers.size, needed })
@@ -48,6 +66,8 @@ pub fn common_size(buffers: [Span], used: [Size]) -> Size fails Problem {
   claim if succeeds {
     every at in used { buffers[at].size == result }
   }
+
+  claim if fails Problem(problem) { have_problem(buffers, buffers.size, problem) }
 
   first = used.first() else return 0
   for second in used {

@@ -63,6 +63,13 @@ export fn verify(layout: Layout, shards: [[u8]], addresses: [u64], missing: [Int
       and survivors.remaining(layout, missing) returns present
       and present.size > layout.data_shards
       and every number in present { shards[number].size == shards[present[0]].size })
+  claim if fails Problem(problem) {
+    buffers.have_problem(spans_of(shards, addresses), layout.total(), problem)
+      or survivors.has_problem(layout, missing, problem)
+      or (problem is :no_spare_parity
+        and survivors.lost_count(layout, missing) == layout.parity_shards)
+  }
+
   claim if succeeds and survivors.remaining(layout, missing) returns present {
     spec size = shards[present[0]].size
     spec can_blame = present.size >= layout.data_shards + 2

@@ -39,6 +39,7 @@ pub spec fn Plan.fits(self, spans: [Span]) -> Bool {
 // Plans to compute the parity shards from the data shards. There's a buffer for each shard.
 export fn Plan.encode(layout: Layout, shards: [Span]) -> Plan fails Problem {
   claim succeeds == (shards.size == layout.total() and are_apart(shards) and have_one_size(shards))
+  claim if fails Problem(problem) { buffers.have_problem(shards, layout.total(), problem) }
   claim if succeeds { result.sources == range_list(0, layout.data_shards) }
   claim if succeeds {
     result.targets == range_list(layout.data_shards, layout.total())
@@ -74,6 +75,12 @@ export fn Plan.rebuild(layout: Layout, shards: [Span], missing: [Int], costs: [u
     if are_alike { succeeds }
   }
 
+  claim if fails Problem(problem) {
+    buffers.have_problem(shards, layout.total(), problem)
+      or survivors.has_problem(layout, missing, problem)
+      or (problem is :wrong_cost_count(_) and costs.size != layout.total())
+  }
+
   claim if succeeds {
     result.sources == positions(survivors.choose(layout, missing, costs))
   }
@@ -102,6 +109,11 @@ export fn Plan.update(layout: Layout, shard: Int, parts: [Span]) -> Plan fails P
       and parts.size == 2 + layout.parity_shards
       and are_apart(parts)
       and have_one_size(parts))
+  claim if fails Problem(problem) {
+    buffers.have_problem(parts, 2 + layout.parity_shards, problem)
+      or (problem == :not_a_data_shard(shard) and not (0 <= shard < layout.data_shards))
+  }
+
   claim if succeeds {
     result.sources == [0, 1] and result.targets == range_list(2, parts.size)
   }

@@ -10,7 +10,21 @@ pub spec fn is_survivor(layout: Layout, missing: [Int], number: Int) -> Bool {
 // Every missing shard exists, and there are no more of them than there are parity shards.
 pub spec fn is_recoverable(layout: Layout, missing: [Int]) -> Bool {
   (every number in missing { 0 <= number < layout.total() })
-    and layout.numbers().count(number => missing.has(number)) <= layout.parity_shards
+    and lost_count(layout, missing) <= layout.parity_shards
+}
+
+// A shard that's listed twice counts once.
+pub spec fn lost_count(layout: Layout, missing: [Int]) -> Int {
+  layout.numbers().count(number => missing.has(number))
+}
+
+// The problem is one that this list of missing shards really has.
+pub spec fn has_problem(layout: Layout, missing: [Int], problem: Problem) -> Bool {
+  match problem {
+    :no_such_shard(number) => missing.has(number) and not (0 <= number < layout.total())
+    :too_few_survivors(_) => lost_count(layout, missing) > layout.parity_shards
+    else => false
+  }
 }
 
 // These are enough survivors to rebuild from, with none to spare.
@@ -33,6 +47,11 @@ spec fn is_preferred(costs: [u64], a: u8, b: u8) -> Bool {
 // cheapest set.
 export fn choose(layout: Layout, missing: [Int], costs: [u64]) -> List<u8> fails Problem {
   claim succeeds == (costs.size == layout.total() and is_recoverable(layout, missing))
+  claim if fails Problem(problem) {
+    has_problem(layout, missing, problem)
+      or (problem is :wrong_cost_count(_) and costs.size != layout.total())
+  }
+
   claim if succeeds and missing.is_empty() { result.is_empty() }
   claim if succeeds and not missing.is_empty() { is_sufficient(layout, missing, result) }
   claim if succeeds {
@@ -49,6 +68,8 @@ export fn choose(layout: Layout, missing: [Int], costs: [u64]) -> List<u8> fails
     }
   }
 
+  claim never panics
+
   if costs.size != layout.total() {
     fail :wrong_cost_count(Count { given: costs.size, needed: layout.total() })
   }
@@ -63,6 +84,8 @@ export fn choose(layout: Layout, missing: [Int], costs: [u64]) -> List<u8> fails
 // Returns the shards that aren't missing, in order. Fails if they're too few to rebuild the rest.
 pub fn remaining(layout: Layout, missing: [Int]) -> List<u8> fails Problem {
   claim succeeds == is_recoverable(layout, missing)
+  claim if fails Problem(problem) { has_problem(layout, missing, problem) }
+  claim if succeeds { result.size == layout.total() - lost_count(layout, missing) }
   claim if succeeds {
     result.size >= layout.data_shards and result.all_distinct(number => number)
   }
