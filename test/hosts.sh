@@ -7,3 +7,13 @@ for flags in --no-avx512 ""; do
   stet build shards.stet --lib c -o go/lib $flags
   (cd go && go vet ./... && go test -count=1 ./...)
 done
+
+# A daemon in another module, which vendors its dependencies.
+project=$PWD
+daemon=$(mktemp -d)
+trap 'rm -rf "$daemon"' EXIT
+cd "$daemon"
+printf 'module daemon\ngo 1.24\nrequire shards v0.0.0\nreplace shards => "%s/go"\n' "$project" > go.mod
+cp "$project/go/demo/main.go" .
+go mod vendor
+go build -o /dev/null .
