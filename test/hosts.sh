@@ -8,12 +8,16 @@ for flags in --no-avx512 ""; do
   (cd go && go vet ./... && go test -count=1 ./...)
 done
 
-# A daemon in another module, which vendors its dependencies.
+# The README's example has to work from another module. A vendored copy has only the files that Go
+# knows the package needs, so it shows up any other that the build reads.
 project=$PWD
 daemon=$(mktemp -d)
 trap 'rm -rf "$daemon"' EXIT
 cd "$daemon"
 printf 'module daemon\ngo 1.24\nrequire shards v0.0.0\nreplace shards => "%s/go"\n' "$project" > go.mod
-cp "$project/go/demo/main.go" .
+awk '/^```/ { is_go = ($0 == "```go"); next } is_go' "$project/README.md" > main.go
 go mod vendor
-go build -o /dev/null .
+for mode in mod vendor; do
+  echo "the README's example, with -mod=$mode"
+  test "$(go run -mod=$mode .)" = "eFGh from [2 3 4]"
+done
