@@ -20,16 +20,17 @@ package shards
 import "C"
 
 import (
-	_ "embed"
+	"embed"
 	"fmt"
 	"runtime"
 	"unsafe"
 )
 
-// Go's build cache doesn't look at an archive in LDFLAGS, so this makes it notice a new one.
+// Go's tools know of a file in a subfolder only if it's embedded. This makes the build cache notice
+// a new library, and `go mod vendor` copy all of it. The linker leaves the unused copy out.
 //
-//go:embed lib/libshards.a
-var _ string
+//go:embed lib
+var _ embed.FS
 
 // A Code says how many data and parity shards a stripe has. Make one with New.
 type Code struct{ layout C.shards_Layout }
