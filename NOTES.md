@@ -5,7 +5,13 @@
   usual one for storage: shard `i` is the value at `i` of the polynomial through the data shards,
   in GF(256) modulo 0x11d. That allows 256 shards in all. It can't change once parity is stored.
 - **How does the daemon avoid reading a costly survivor,** if it passes the buffers and the costs
-  together? We let it ask for the choice first, and leave the other survivors' buffers empty.
+  together? We let it ask for the choice first, and leave the other survivors' buffers empty. A
+  rebuild chooses again, so if the costs changed in between, and an unread survivor has a buffer of
+  full size, it gives wrong bytes with no error. The alternative is a rebuild that takes the chosen
+  list in place of the costs.
+- **Can the daemon pass the same memory at two addresses,** as by mapping a file twice? Overlap goes
+  by address, so that isn't refused, and writing one buffer destroys the other. To notice it, we'd
+  need the daemon to say which file and offset each buffer is.
 
 ## Rules that must always hold
 1. If I lose no more shards than I have parity shards, I get them all back, byte for byte.
@@ -26,8 +32,7 @@
 - Every missing shard is rebuilt, parity too, so each needs a buffer. None is allocated or skipped.
 - An update needs every parity shard's part. For a parity disk that's down, pass a scratch buffer.
 - Any two buffers of a call that share a byte are refused, even if neither would be written, as
-  with an update's old and new bytes. Overlap goes by address, so the same memory mapped at two
-  addresses isn't noticed.
+  with an update's old and new bytes.
 - A stripe may have no parity shards, and its shards may have no bytes.
 - If the library runs out of memory or meets a bug, the call returns `ErrInternal` and the daemon
   goes on. Running out of memory changes none of my bytes. A bug may leave the call's targets partly

@@ -84,6 +84,10 @@ func (c *Code) Choose(missing []int, costs []uint64) ([]int, error) {
 
 // Rebuild fills the missing shards' buffers from the survivors that Choose names. Those and the
 // missing shards need buffers of one size. The others aren't read, and may be nil.
+//
+// Rebuild makes the choice again, so pass the costs that Choose was given. Leave a survivor that
+// wasn't fetched nil: if it's chosen after all, the call is then refused, whereas a buffer of the
+// right size would be trusted, and give wrong bytes.
 func (c *Code) Rebuild(shards [][]byte, missing []int, costs []uint64) error {
 	return planAndRun(shards, func(heap heap, spans C.shards_SpanSlice, plan *C.shards_PlanOrProblem) status {
 		return C.shards_try_Plan_rebuild(heap.c, &c.layout, spans, intSlice(missing), u64Slice(costs), plan)
