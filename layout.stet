@@ -9,6 +9,7 @@ pub data Layout { data_shards: Size, parity_shards: Size }
 
 export fn Layout.new(data_shards: Int, parity_shards: Int) -> Layout fails Problem {
   claim succeeds == (data_shards >= 1 and parity_shards >= 0 and data_shards + parity_shards <= 256)
+  claim if fails { fails :bad_layout }
   claim if succeeds {
     result.data_shards == data_shards and result.parity_shards == parity_shards
   }
