@@ -9,6 +9,9 @@ pub type Problem =
   | overlap(Pair)
   | too_few_survivors(Count)
   | no_spare_parity
+  | bad_sector_size(Int)
+  // The unreadable run at this position in its list.
+  | bad_run(Int)
 
 pub data Count { given: Int, needed: Int }
 pub data Pair { first: Int, second: Int }
@@ -25,6 +28,8 @@ Problem is Shown {
       :overlap(pair) => "buffers {pair.first} and {pair.second} overlap"
       :too_few_survivors(count) => "too many losses: {count.given} left, and need {count.needed}"
       :no_spare_parity => "there's no spare parity to check against"
+      :bad_sector_size(size) => "a sector has 1 or more bytes, and not {size}"
+      :bad_run(at) => "unreadable run {at} is empty, or reaches outside the stripe"
     }
   }
 }
