@@ -21,9 +21,9 @@ pub type Verdict =
   // The shards disagree, and either there's only one spare, or no single shard explains it.
   | inconsistent
 
-// The shards with these numbers agree in each of their `size` columns.
-pub spec fn agree(layout: Layout, shards: [[u8]], numbers: [u8], size: Int) -> Bool {
-  every at in 0..size { agree_in(layout, column_at(shards, at), numbers) }
+// The shards with these numbers agree at each offset in start..end.
+pub spec fn agree(layout: Layout, shards: [[u8]], numbers: [u8], start: Int, end: Int) -> Bool {
+  every at in start..end { agree_in(layout, column_at(shards, at), numbers) }
 }
 
 // In this column, the shards with these numbers all lie on the polynomial through the first
@@ -74,13 +74,13 @@ export fn verify(layout: Layout, shards: [[u8]], addresses: [u64], missing: [Int
     spec size = shards[present[0]].size
     spec can_blame = present.size >= layout.data_shards + 2
     match result {
-      :consistent => agree(layout, shards, present, size)
-      :corrupt(culprit) => not agree(layout, shards, present, size)
+      :consistent => agree(layout, shards, present, 0, size)
+      :corrupt(culprit) => not agree(layout, shards, present, 0, size)
         and can_blame
         and present.has(culprit)
-        and agree(layout, shards, all_but(present, culprit), size)
-      :inconsistent => not agree(layout, shards, present, size) and every suspect in present {
-        not (can_blame and agree(layout, shards, all_but(present, suspect), size))
+        and agree(layout, shards, all_but(present, culprit), 0, size)
+      :inconsistent => not agree(layout, shards, present, 0, size) and every suspect in present {
+        not (can_blame and agree(layout, shards, all_but(present, suspect), 0, size))
       }
     }
   }
@@ -92,18 +92,28 @@ export fn verify(layout: Layout, shards: [[u8]], addresses: [u64], missing: [Int
   spans = spans_of(shards, addresses)
   buffers.check(spans, layout.total())
   present = survivors.remaining(layout, missing)
-  spare = present.size - layout.data_shards
-  if spare == 0 { fail :no_spare_parity }
+  if present.size == layout.data_shards { fail :no_spare_parity }
   size = buffers.common_size(spans, positions(present))
 
   offset = find_mismatch(layout, shards, present, 0, size) else return :consistent
+  blame(layout, shards, present, 0, size, offset)
+}
 
+// Gives the verdict on the bytes in start..end, where the shards are known to disagree at `offset`.
+pub fn blame(
+  layout: Layout,
+  shards: [[u8]],
+  present: [u8],
+  start: Size,
+  end: Size,
+  offset: Size,
+) -> Verdict {
   // With one spare, leaving out any shard at all makes the rest agree.
-  if spare == 1 { return :inconsistent }
+  if present.size < layout.data_shards + 2 { return :inconsistent }
 
   for i, suspect in present {
     invariant every cleared in present[..i] {
-      not agree(layout, shards, all_but(present, cleared), size)
+      not agree(layout, shards, all_but(present, cleared), start, end)
     }
 
     others = present.filter(number => number != suspect)
@@ -111,7 +121,7 @@ export fn verify(layout: Layout, shards: [[u8]], addresses: [u64], missing: [Int
 
     // The byte that's known to be wrong clears an innocent shard quickly.
     if find_mismatch(layout, shards, others, offset, offset + 1) is not none { continue }
-    if find_mismatch(layout, shards, others, 0, size) is none { return :corrupt(suspect) }
+    if find_mismatch(layout, shards, others, start, end) is none { return :corrupt(suspect) }
   }
 
   :inconsistent
@@ -123,6 +133,22 @@ fn spans_of(shards: [[u8]], addresses: [u64]) -> List<Span> {
   claim every i, span in result { span.address == addresses[i] and span.size == shards[i].size }
 
   List.filled_by(shards.size, i => Span { address: addresses[i], size: shards[i].size })
+}
+
+// Returns the first offset in start..end at which the shards with these numbers disagree.
+pub fn first_mismatch(
+  layout: Layout,
+  shards: [[u8]],
+  numbers: [u8],
+  start: Size,
+  end: Size,
+) -> Size? {
+  var at = try find_mismatch(layout, shards, numbers, start, end)
+
+  // The tiles before this one agree, but a later spare may differ earlier in it.
+  from = max(start, at - tile_size)
+  while find_mismatch(layout, shards, numbers, from, at) is some(earlier) { at = earlier }
+  at
 }
 
 // Returns an offset in start..end at which the shards with these numbers disagree, if there is one.

@@ -336,7 +336,7 @@ proof fn intact_shards_agree(
 
   claim if Plan.encode(layout, encoded) returns encoding
       and was_encoded(encoding, original, shards, numbers) {
-    agree(layout, shards, numbers, encoding.size)
+    agree(layout, shards, numbers, 0, encoding.size)
   }
 
   if Plan.encode(layout, encoded) returns encoding
