@@ -127,7 +127,7 @@ pub fn blame(
   :inconsistent
 }
 
-fn spans_of(shards: [[u8]], addresses: [u64]) -> List<Span> {
+pub fn spans_of(shards: [[u8]], addresses: [u64]) -> List<Span> {
   require addresses.size == shards.size
   claim result.size == shards.size
   claim every i, span in result { span.address == addresses[i] and span.size == shards[i].size }

@@ -137,7 +137,8 @@ export fn Plan.update(layout: Layout, shard: Int, parts: [Span]) -> Plan fails P
   Plan { sources, targets, rows, mode: :add, size, tile_size: tile_size(sources.size) }
 }
 
-fn interpolating(shards: [Span], known: [u8], unknown: [u8]) -> Plan fails Problem {
+// Plans to work out the `unknown` shards from the `known` ones.
+pub fn interpolating(shards: [Span], known: [u8], unknown: [u8]) -> Plan fails Problem {
   proved require every number in known + unknown { number < shards.size }
 
   (sources, targets) = (positions(known), positions(unknown))

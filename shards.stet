@@ -3,3 +3,4 @@
 
 import ./corruption
 import ./plan
+import ./repair
