@@ -112,18 +112,13 @@ func (c *Code) Update(shard int, before, after []byte, parity [][]byte) error {
 func (c *Code) Verify(shards [][]byte, missing []int) error {
 	var pinner runtime.Pinner
 	defer pinner.Unpin()
-	contents := make([]C.shards_Bytes, len(shards))
-	addresses := make([]uint64, len(shards))
-	for i, shard := range shards {
-		contents[i], addresses[i] = pinned(&pinner, shard), addressOf(shard)
-	}
+	contents, addresses := lend(&pinner, shards)
 
 	heap := newHeap()
 	defer heap.free()
 	var result C.shards_VerdictOrProblem
 	err := heap.call(func() status {
-		return C.shards_try_verify(heap.c, &c.layout, bytesSlice(contents), u64Slice(addresses),
-			intSlice(missing), &result)
+		return C.shards_try_verify(heap.c, &c.layout, contents, addresses, intSlice(missing), &result)
 	})
 	if err != nil {
 		return err
@@ -141,8 +136,84 @@ func (c *Code) Verify(shards [][]byte, missing []int) error {
 	}
 }
 
+// A Run is Count sectors of one shard, starting with the one numbered First.
+type Run struct{ Shard, First, Count int }
+
+// A RebuiltRun is a run of sectors that Repair wrote, and that the caller should write back.
+type RebuiltRun struct {
+	Run
+	// Corrupt says that the sectors were read, and found to be wrong. Otherwise they were lost.
+	Corrupt bool
+	// Spares is the number of parity shards less the lost sectors, in each of the run's rows. With
+	// none, nothing was checked. README.md says how far to trust the others.
+	Spares int
+}
+
+// Repair mends a stripe in place, sector by sector, and returns what it rebuilt, ordered by shard and
+// then by sector. It takes a buffer for every shard, all of one size. The last sector may be short.
+//
+// A sector is lost, and isn't read, if its shard is missing or an unreadable run covers it. Each row
+// of sectors is judged by itself. Its lost sectors are rebuilt, and so is one corrupt sector if the
+// row has two or more spares. If any row can't be mended, Repair writes nothing, and returns an
+// *UnmendableError.
+func (c *Code) Repair(shards [][]byte, sectorSize int, missing []int, unreadable []Run) ([]RebuiltRun, error) {
+	var pinner runtime.Pinner
+	defer pinner.Unpin()
+	contents, addresses := lend(&pinner, shards)
+
+	heap := newHeap()
+	defer heap.free()
+	var result C.shards_OutcomeOrProblem
+	err := heap.call(func() status {
+		return C.shards_try_plan_repair(heap.c, &c.layout, contents, addresses, C.int64_t(sectorSize),
+			intSlice(missing), runSlice(unreadable), &result)
+	})
+	if err != nil {
+		return nil, err
+	}
+	if result.kind == C.shards_OutcomeOrProblem_failed {
+		return nil, refusal(heap, unsafe.Pointer(&result.anon0))
+	}
+	outcome := (*C.shards_Outcome)(unsafe.Pointer(&result.anon0))
+	if outcome.kind == C.shards_Outcome_refuse {
+		return nil, unmendable((*C.shards_StretchReasonList)(unsafe.Pointer(&outcome.anon0)))
+	}
+
+	mending := (*C.shards_Mending)(unsafe.Pointer(&outcome.anon0))
+	steps := unsafe.Slice(mending.steps.data, mending.steps.size)
+	for i := range steps {
+		if err := run(heap, &steps[i].value, shards, steps[i].start, steps[i].end); err != nil {
+			return nil, err
+		}
+	}
+	return reportOf(mending), nil
+}
+
+func reportOf(mending *C.shards_Mending) (report []RebuiltRun) {
+	for shard, list := range unsafe.Slice(mending.report.data, mending.report.size) {
+		for _, sectors := range unsafe.Slice(list.data, list.size) {
+			report = append(report, RebuiltRun{
+				Run:     Run{Shard: shard, First: int(sectors.start), Count: int(sectors.end - sectors.start)},
+				Corrupt: sectors.value.cause == C.shards_Cause_corrupt,
+				Spares:  int(sectors.value.spares),
+			})
+		}
+	}
+	return report
+}
+
+func unmendable(list *C.shards_StretchReasonList) error {
+	entries := make([]BadRows, list.size)
+	for i, rows := range unsafe.Slice(list.data, list.size) {
+		entries[i] = BadRows{First: int(rows.start), Count: int(rows.end - rows.start), Reason: ErrInconsistent}
+		if rows.value == C.shards_Reason_too_many_losses {
+			entries[i].Reason = ErrTooManyLosses
+		}
+	}
+	return &UnmendableError{Rows: entries}
+}
+
 // planAndRun has the library plan a job from where the buffers lie, and runs it unless it's refused.
-// This is the only way by which a buffer is written.
 func planAndRun(buffers [][]byte, makePlan func(heap, C.shards_SpanSlice, *C.shards_PlanOrProblem) status) error {
 	heap := newHeap()
 	defer heap.free()
@@ -153,11 +224,13 @@ func planAndRun(buffers [][]byte, makePlan func(heap, C.shards_SpanSlice, *C.sha
 	if result.kind == C.shards_PlanOrProblem_failed {
 		return refusal(heap, unsafe.Pointer(&result.anon0))
 	}
-	return run(heap, (*C.shards_Plan)(unsafe.Pointer(&result.anon0)), buffers)
+	plan := (*C.shards_Plan)(unsafe.Pointer(&result.anon0))
+	return run(heap, plan, buffers, 0, plan.size)
 }
 
-// run lends the library the plan's targets, a tile at a time and four at a time.
-func run(heap heap, plan *C.shards_Plan, buffers [][]byte) error {
+// run lends the library the bytes from:to of the plan's targets, a tile at a time and four at a time.
+// This is the only way by which a buffer is written.
+func run(heap heap, plan *C.shards_Plan, buffers [][]byte, from, to C.int64_t) error {
 	var pinner runtime.Pinner
 	defer pinner.Unpin()
 	sources := make([]C.shards_Bytes, plan.sources.size)
@@ -166,8 +239,8 @@ func run(heap heap, plan *C.shards_Plan, buffers [][]byte) error {
 	}
 	targets := unsafe.Slice(plan.targets.data, plan.targets.size)
 
-	for start := C.int64_t(0); start < plan.size; start += plan.tile_size {
-		end := min(start+plan.tile_size, plan.size)
+	for start := from; start < to; start += plan.tile_size {
+		end := min(start+plan.tile_size, to)
 		for first := 0; first < len(targets); first += C.shards_outputs_per_pass {
 			var out [C.shards_outputs_per_pass]C.shards_MutableBytes
 			for i, position := range targets[first:min(first+len(out), len(targets))] {
@@ -250,6 +323,16 @@ func spansOf(buffers [][]byte) C.shards_SpanSlice {
 	return C.shards_SpanSlice{data: unsafe.SliceData(spans), size: C.size_t(len(spans))}
 }
 
+// lend returns the buffers for the library to read, and their addresses.
+func lend(pinner *runtime.Pinner, buffers [][]byte) (C.shards_BytesSlice, C.shards_U64Slice) {
+	contents := make([]C.shards_Bytes, len(buffers))
+	addresses := make([]uint64, len(buffers))
+	for i, buffer := range buffers {
+		contents[i], addresses[i] = pinned(pinner, buffer), addressOf(buffer)
+	}
+	return bytesSlice(contents), u64Slice(addresses)
+}
+
 // pinned lends a buffer in a form that can be put in a list for C.
 func pinned(pinner *runtime.Pinner, buffer []byte) C.shards_Bytes {
 	if len(buffer) == 0 {
@@ -271,6 +354,14 @@ func intSlice(shards []int) C.shards_IntSlice {
 		numbers[i] = C.int64_t(number)
 	}
 	return C.shards_IntSlice{data: unsafe.SliceData(numbers), size: C.size_t(len(numbers))}
+}
+
+func runSlice(runs []Run) C.shards_RunSlice {
+	list := make([]C.shards_Run, len(runs))
+	for i, run := range runs {
+		list[i] = C.shards_Run{shard: C.int64_t(run.Shard), first: C.int64_t(run.First), count: C.int64_t(run.Count)}
+	}
+	return C.shards_RunSlice{data: unsafe.SliceData(list), size: C.size_t(len(list))}
 }
 
 func u64Slice(values []uint64) C.shards_U64Slice {
