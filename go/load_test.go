@@ -26,7 +26,7 @@ func firstShards(count int) []int {
 	return numbers
 }
 
-// roundTrip encodes, writes, loses as much as it may, rebuilds and verifies.
+// roundTrip encodes, writes, loses as much as it may, rebuilds, repairs and verifies.
 func roundTrip(t *testing.T, code *Code, data, parity, size int) {
 	stripe := randomStripe(data, parity, size)
 	must(t, code.Encode(stripe))
@@ -37,6 +37,11 @@ func roundTrip(t *testing.T, code *Code, data, parity, size int) {
 	want := clone(stripe[:parity])
 	spoil(stripe[:parity]...)
 	must(t, code.Rebuild(stripe, firstShards(parity), make([]uint64, len(stripe))))
+	wantEqual(t, stripe[:parity], want)
+
+	spoil(stripe[0], stripe[1][size/2:min(size/2+1, size)])
+	_, err := code.Repair(stripe, 4096, []int{0}, nil)
+	must(t, err)
 	wantEqual(t, stripe[:parity], want)
 	must(t, code.Verify(stripe, nil))
 }
@@ -62,7 +67,7 @@ func TestGoroutinesShareACode(t *testing.T) {
 // The rates are in bytes of data shards, or for Update, bytes written.
 func Benchmark(b *testing.B) {
 	for _, shape := range []struct{ data, parity, size int }{
-		{10, 4, 512}, {10, 4, 4 << 10}, {10, 4, 1 << 20}, {10, 4, 64 << 20}, {200, 56, 1 << 20},
+		{10, 4, 512}, {10, 4, 4 << 10}, {10, 4, 1 << 20}, {10, 4, 64 << 20}, {200, 56, 1 << 20}, {250, 4, 1 << 20},
 	} {
 		code := newCode(b, shape.data, shape.parity)
 		stripe := randomStripe(shape.data, shape.parity, shape.size)
@@ -83,6 +88,13 @@ func Benchmark(b *testing.B) {
 		measure("RebuildOne", shape.data, func() error { return code.Rebuild(stripe, missing[:1], costs) })
 		measure("RebuildMost", shape.data, func() error { return code.Rebuild(stripe, missing, costs) })
 		measure("Verify", shape.data, func() error { return code.Verify(stripe, nil) })
+		measure("Repair", shape.data, func() error { // One shard is missing, and up to 8 sectors are corrupt.
+			for at := 0; at < shape.size; at += max(shape.size/8, 4096) {
+				stripe[shape.data-1][at] ^= 1
+			}
+			_, err := code.Repair(stripe, 4096, missing[:1], nil)
+			return err
+		})
 		measure("Update", 1, func() error { return code.Update(0, stripe[0], stripe[1], stripe[shape.data:]) })
 	}
 }

@@ -30,6 +30,10 @@ func everyOutcome(t *testing.T) []trial {
 		_, err := code.Choose(missing, costs)
 		return err
 	}
+	repair := func(stripe [][]byte, unreadable ...Run) error {
+		_, err := code.Repair(clone(stripe), 16, []int{0}, unreadable)
+		return err
+	}
 
 	return []trial{
 		{"New refused", ErrInvalidArgument, func() error { _, err := New(0, 0); return err }},
@@ -46,6 +50,9 @@ func everyOutcome(t *testing.T) []trial {
 		{"Verify one bad", ErrInconsistent, func() error { return code.Verify(oneBad, nil) }},
 		{"Verify two bad", ErrInconsistent, func() error { return code.Verify(twoBad, nil) }},
 		{"Verify refused", ErrNoSpareParity, func() error { return code.Verify(stripe, firstShards(6)) }},
+		{"Repair", nil, func() error { return repair(oneBad, Run{5, 1, 2}) }},
+		{"Repair unmendable", ErrInconsistent, func() error { return repair(twoBad) }},
+		{"Repair refused", ErrInvalidArgument, func() error { return repair(stripe, Run{}) }},
 	}
 }
 
@@ -114,6 +121,23 @@ func TestRunningOutOfMemoryChangesNoByte(t *testing.T) {
 			}
 		})
 	}
+}
+
+// The repair has several steps, and so could stop between them.
+func TestARepairThatRunsOutOfMemoryChangesNoByte(t *testing.T) {
+	p := smallStripe(t)
+	p.lose(nil, Run{0, 0, 1}, Run{4, 0, 2})
+	p.stripe[1][9] = 'T'
+	before := clone(p.stripe)
+	call := func() error { _, err := p.repair(); return err }
+
+	err := allocator.WithLimit(0, call)
+	for requests := 1; errors.Is(err, ErrInternal) && requests < 1000; requests++ {
+		wantEqual(t, p.stripe, before)
+		err = allocator.WithLimit(requests, call)
+	}
+	must(t, err)
+	wantEqual(t, p.stripe, p.original)
 }
 
 // Memory runs out partway through making the plan.

@@ -36,6 +36,27 @@ func TestAHugeShardNumberIsRefused(t *testing.T) {
 	}
 }
 
+func TestEveryBitOfARepairsNumbersCounts(t *testing.T) {
+	const badRun = "unreadable run 0 is empty, or reaches outside the stripe"
+	p := smallStripe(t)
+	for _, number := range falseZeros {
+		noSuchShard := fmt.Sprintf("there's no shard %d", number)
+		for run, message := range map[Run]string{
+			{number, 0, 1}: noSuchShard, {0, number, 1}: badRun, {0, 0, number + 1}: badRun, {0, 1, math.MaxInt}: badRun,
+		} {
+			p.missing, p.unreadable = nil, []Run{run}
+			p.wantRefused(t, ErrInvalidArgument, message)
+		}
+		p.missing, p.unreadable = []int{number}, nil
+		p.wantRefused(t, ErrInvalidArgument, noSuchShard)
+	}
+
+	for _, p.sectorSize = range []int{1<<32 + 1, math.MaxInt} {
+		p.lose([]int{0})
+		p.wantMended(t, lost(0, 0, 1, 1))
+	}
+}
+
 func TestAHugeLayoutIsRefused(t *testing.T) {
 	for _, number := range falseZeros {
 		for _, layout := range [][2]int{{number + 3, 2}, {3, number + 2}} {

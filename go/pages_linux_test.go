@@ -100,6 +100,39 @@ func TestARefusedCallTouchesNothing(t *testing.T) {
 	}
 }
 
+// Each sector is a page. For the repair that's refused, none can be written, and the lost ones can't
+// be read. For the others, only those in the report can be written.
+func TestARepairTouchesOnlyWhatItShould(t *testing.T) {
+	page := os.Getpagesize()
+	p := encoded(t, randomStripe(4, 6, 5*page), 4, page)
+	p.lose([]int{9}, Run{0, 1, 2}, Run{1, 2, 1}, Run{2, 2, 2}, Run{3, 2, 1}, Run{4, 2, 1})
+	p.stripe[5][4*page] ^= 1
+	p.stripe = protectedStripe(t, p.stripe, firstShards(9), nil)
+	allow := func(run Run, access int) { must(t, syscall.Mprotect(p.sectors(p.stripe, run), access)) }
+	for _, run := range p.unreadable {
+		allow(run, noAccess)
+	}
+
+	p.unreadable = append(p.unreadable, Run{5, 2, 1})
+	if _, err := p.repair(); !errors.Is(err, ErrTooManyLosses) {
+		t.Fatalf("got %v", err)
+	}
+
+	p.unreadable = p.unreadable[:len(p.unreadable)-1]
+	report := []RebuiltRun{
+		lost(0, 1, 1, 4), lost(0, 2, 1, 0), lost(1, 2, 1, 0), lost(2, 2, 1, 0), lost(2, 3, 1, 4),
+		lost(3, 2, 1, 0), lost(4, 2, 1, 0), corrupt(5, 4, 1, 5),
+		lost(9, 0, 1, 5), lost(9, 1, 1, 4), lost(9, 2, 1, 0), lost(9, 3, 1, 4), lost(9, 4, 1, 5),
+	}
+	for _, rebuilt := range report {
+		allow(rebuilt.Run, readWrite)
+	}
+	p.wantMended(t, report...)
+
+	p.stripe, p.missing, p.unreadable = protectedStripe(t, p.stripe, firstShards(10), nil), nil, nil
+	p.wantMended(t)
+}
+
 func TestEveryBitOfAnAddressAndASizeCounts(t *testing.T) {
 	const far = 1 << 32
 	code := newCode(t, 1, 1)
@@ -146,5 +179,12 @@ func TestShardsOfOver4GiB(t *testing.T) {
 	must(t, code.Encode(stripe))
 	if stripe[1][last] != 7 || stripe[1][chunkSize-1] != 0 {
 		t.Fatal("the parity of one data shard should be a copy of it")
+	}
+
+	// There are more rows than 32 bits can count, or than there's memory to list.
+	stripe[1][last] = 0
+	report, err := code.Repair(stripe, 1, nil, []Run{{1, last, 1}})
+	if err != nil || !slices.Equal(report, []RebuiltRun{lost(1, last, 1, 0)}) || stripe[1][last] != 7 {
+		t.Fatal(report, err)
 	}
 }
