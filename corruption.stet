@@ -3,6 +3,7 @@
 part proofs/corruption_steps
 
 import ./buffers { Span, are_apart }
+import ./field
 import ./interpolation
 import ./kernel { byte_at, column_at, outputs_per_pass }
 import ./layout { Layout, positions }
@@ -111,20 +112,37 @@ pub fn blame(
   // With one spare, leaving out any shard at all makes the rest agree.
   if present.size < layout.data_shards + 2 { return :inconsistent }
 
+  (plain, scaled) = syndromes(shards, present, offset)
   for i, suspect in present {
     invariant every cleared in present[..i] {
       not agree(layout, shards, all_but(present, cleared), start, end)
     }
 
+    if field.multiply(suspect, plain) != scaled { continue }
     others = present.filter(number => number != suspect)
     proof one_is_left_out(present, suspect)
 
-    // The byte that's known to be wrong clears an innocent shard quickly.
+    // If both sums are 0, they clear nobody, but the byte that's known to be wrong still does.
     if find_mismatch(layout, shards, others, offset, offset + 1) is not none { continue }
     if find_mismatch(layout, shards, others, start, end) is none { return :corrupt(suspect) }
   }
 
   :inconsistent
+}
+
+// Returns two sums of the bytes at an offset, which are both 0 if the shards agree. The second has
+// each byte times its shard's number, so if just one byte is wrong, it's the first times that
+// number. That clears the other shards far faster than leaving each out in turn.
+fn syndromes(shards: [[u8]], present: [u8], offset: Size) -> (u8, u8) {
+  (others, last) = (present[..present.size - 1], present[present.size - 1])
+  row = interpolation.weights(others, [last])[0]
+  var plain = shards[last][offset], scaled = field.multiply(last, shards[last][offset])
+  for j, number in others {
+    plain ^= field.multiply(row[j], shards[number][offset])
+    scaled ^= field.multiply(row[j], field.multiply(number, shards[number][offset]))
+  }
+
+  (plain, scaled)
 }
 
 pub fn spans_of(shards: [[u8]], addresses: [u64]) -> List<Span> {

@@ -58,6 +58,13 @@ test "with three spares, two corrupt shards never pass for one" {
   expect verdict(3, stripe, []) == :inconsistent
 }
 
+// With three data shards the stripe agrees, so it passes any check that needs only two spares.
+test "damage that leaves both syndromes 0 blames nobody" {
+  stripe = random_stripe(8, 3, 5, 1)
+  expect syndromes(stripe.map(shard => shard[..]), [0, 1, 2, 3, 4], 0) == (0, 0)
+  expect verdict(1, stripe, []) == :inconsistent
+}
+
 test "a stripe that can't be checked is refused" {
   var stripe = random_stripe(6, 3, 5, 10)
   expect verdict(3, stripe, [0, 1]) fails :no_spare_parity
