@@ -8,8 +8,11 @@ import ./interpolation
 import ./kernel { byte_at, column_at, outputs_per_pass }
 import ./layout { Layout, positions }
 import ./problem { Problem }
-import ./proofs/lagrange { is_row, passes_through, sum_is_value, through, weighted_sum }
-import ./proofs/polynomials { points_decide, value_at }
+import ./proofs/field_laws { distributes, swaps, times }
+import ./proofs/lagrange {
+  is_row, passes_through, recovers, sum_is_value, through, weight_of, weighted_sum,
+}
+import ./proofs/polynomials { add_multiple, points_decide, regroups, value_at, values_add }
 import ./survivors
 
 // How many bytes of each spare shard are worked out at a time. The scratch space stays in cache.
@@ -21,6 +24,34 @@ pub type Verdict =
   | corrupt(u8)
   // The shards disagree, and either there's only one spare, or no single shard explains it.
   | inconsistent
+
+// The verdict is the true one for the bytes in start..end of the shards that are present.
+pub spec fn is_verdict(
+  layout: Layout,
+  shards: [[u8]],
+  present: [u8],
+  start: Int,
+  end: Int,
+  verdict: Verdict,
+) -> Bool {
+  can_blame = present.size >= layout.data_shards + 2
+  match verdict {
+    :consistent => agree(layout, shards, present, start, end)
+    :corrupt(culprit) => not agree(layout, shards, present, start, end)
+      and can_blame
+      and present.has(culprit)
+      and agree(layout, shards, all_but(present, culprit), start, end)
+    :inconsistent => not agree(layout, shards, present, start, end) and every suspect in present {
+      not (can_blame and agree(layout, shards, all_but(present, suspect), start, end))
+    }
+  }
+}
+
+// These are different shards, and each has at least `size` bytes.
+pub spec fn are_readable(shards: [[u8]], numbers: [u8], size: Int) -> Bool {
+  numbers.all_distinct(number => number)
+    and every number in numbers { number < shards.size and size <= shards[number].size }
+}
 
 // The shards with these numbers agree at each offset in start..end.
 pub spec fn agree(layout: Layout, shards: [[u8]], numbers: [u8], start: Int, end: Int) -> Bool {
@@ -72,18 +103,7 @@ export fn verify(layout: Layout, shards: [[u8]], addresses: [u64], missing: [Int
   }
 
   claim if succeeds and survivors.remaining(layout, missing) returns present {
-    spec size = shards[present[0]].size
-    spec can_blame = present.size >= layout.data_shards + 2
-    match result {
-      :consistent => agree(layout, shards, present, 0, size)
-      :corrupt(culprit) => not agree(layout, shards, present, 0, size)
-        and can_blame
-        and present.has(culprit)
-        and agree(layout, shards, all_but(present, culprit), 0, size)
-      :inconsistent => not agree(layout, shards, present, 0, size) and every suspect in present {
-        not (can_blame and agree(layout, shards, all_but(present, suspect), 0, size))
-      }
-    }
+    is_verdict(layout, shards, present, 0, shards[present[0]].size, result)
   }
 
   claim never panics
@@ -109,6 +129,12 @@ pub fn blame(
   end: Size,
   offset: Size,
 ) -> Verdict {
+  proved require are_readable(shards, present, end), start <= offset < end
+  proved require not agree_in(layout, column_at(shards, offset), present)
+  claim is_verdict(layout, shards, present, start, end, result)
+  claim never panics
+  claim terminates
+
   // With one spare, leaving out any shard at all makes the rest agree.
   if present.size < layout.data_shards + 2 { return :inconsistent }
 
@@ -118,6 +144,7 @@ pub fn blame(
       not agree(layout, shards, all_but(present, cleared), start, end)
     }
 
+    proof syndromes_name_the_culprit(layout, column_at(shards, offset), present, suspect)
     if field.multiply(suspect, plain) != scaled { continue }
     others = present.filter(number => number != suspect)
     proof one_is_left_out(present, suspect)
@@ -134,15 +161,36 @@ pub fn blame(
 // each byte times its shard's number, so if just one byte is wrong, it's the first times that
 // number. That clears the other shards far faster than leaving each out in turn.
 fn syndromes(shards: [[u8]], present: [u8], offset: Size) -> (u8, u8) {
-  (others, last) = (present[..present.size - 1], present[present.size - 1])
-  row = interpolation.weights(others, [last])[0]
-  var plain = shards[last][offset], scaled = field.multiply(last, shards[last][offset])
-  for j, number in others {
-    plain ^= field.multiply(row[j], shards[number][offset])
-    scaled ^= field.multiply(row[j], field.multiply(number, shards[number][offset]))
+  proved require are_readable(shards, present, offset + 1), present.size >= 1
+  claim result.0 == syndrome(present, bytes_of(column_at(shards, offset), present))
+  claim result.1 == syndrome(present, scaled_bytes_of(column_at(shards, offset), present, 0))
+  claim never panics
+
+  bytes = present.map(number => shards[number][offset])
+  scaled = present.map(number => field.multiply(number, shards[number][offset]))
+  prove bytes == bytes_of(column_at(shards, offset), present)
+  prove scaled == scaled_bytes_of(column_at(shards, offset), present, 0)
+
+  last = present.size - 1
+  row = interpolation.weights(present[..last], [present[last]])[0]
+  prove row == row_of(present[..last], present[last])
+  (bytes[last] ^ weigh(row, bytes[..last]), scaled[last] ^ weigh(row, scaled[..last]))
+}
+
+fn weigh(weights: [u8], values: [u8]) -> u8 {
+  require weights.size == values.size
+  claim result == weighted_sum(weights, values)
+
+  var sum: u8 = 0
+  for j, value in values {
+    invariant sum == weighted_sum(weights, values[..j])
+
+    prove field.multiply(weights[j], value) == times(weights[j], value)
+    prove values[..j + 1][..j] == values[..j]
+    sum ^= field.multiply(weights[j], value)
   }
 
-  (plain, scaled)
+  sum
 }
 
 pub fn spans_of(shards: [[u8]], addresses: [u64]) -> List<Span> {
@@ -161,6 +209,17 @@ pub fn first_mismatch(
   start: Size,
   end: Size,
 ) -> Size? {
+  proved require numbers.size >= layout.data_shards,
+    are_readable(shards, numbers, end),
+    start <= end
+  claim agree(layout, shards, numbers, start, result else end)
+  claim if result is some(at) {
+    start <= at < end and not agree_in(layout, column_at(shards, at), numbers)
+  }
+
+  claim never panics
+  claim terminates
+
   var at = try find_mismatch(layout, shards, numbers, start, end)
 
   // The tiles before this one agree, but a later spare may differ earlier in it.
@@ -172,12 +231,14 @@ pub fn first_mismatch(
 // Returns an offset in start..end at which the shards with these numbers disagree, if there is one.
 // It works out the spare ones from the first `data_shards` of them, and compares.
 fn find_mismatch(layout: Layout, shards: [[u8]], numbers: [u8], start: Size, end: Size) -> Size? {
-  proved require numbers.size >= layout.data_shards, numbers.all_distinct(number => number)
-  proved require start <= end,
-    every number in numbers { number < shards.size and end <= shards[number].size }
+  proved require numbers.size >= layout.data_shards,
+    are_readable(shards, numbers, end),
+    start <= end
   claim if result is some(at) {
     start <= at < end and not agree_in(layout, column_at(shards, at), numbers)
   }
+
+  claim if result is some(at) { agree(layout, shards, numbers, start, at - tile_size) }
 
   claim if result is none {
     every at in start..end { agree_in(layout, column_at(shards, at), numbers) }

@@ -6,6 +6,7 @@ import ./interpolation
 import ./kernel { Mode, outputs_per_pass }
 import ./layout { Layout, positions }
 import ./problem { Problem }
+import ./proofs/lagrange { is_row }
 import ./survivors
 
 // About how many bytes of the sources stay in a core's cache from one pass to the next.
@@ -34,6 +35,15 @@ pub spec fn Plan.fits(self, spans: [Span]) -> Bool {
     // Each target is written once, and writing it changes nothing that's still to be read.
     and @targets.all_distinct(at => at)
     and every at in @targets { not @sources.has(at) }
+}
+
+// The plan gives each target the value of the polynomial through the `known` shards.
+pub spec fn Plan.interpolates(self, known: [u8]) -> Bool {
+  @mode is :replace
+    and @sources.size == known.size
+    and (every j, number in known { @sources[j] == number })
+    and @rows.size == @targets.size
+    and every t, at in @targets { at < 256 and is_row(@rows[t], known, u8(at)) }
 }
 
 // Plans to compute the parity shards from the data shards. There's a buffer for each shard.

@@ -1,14 +1,20 @@
 // Plans to mend a stripe sector by sector. Every row is judged, and all memory is allocated, before
 // anything is written. The Go package then runs each plan on its own part of the stripe.
 
-import ./buffers { Span }
-import ./corruption { spans_of }
+part proofs/repair_steps
+
+import ./buffers { Span, are_apart, have_one_size }
+import ./corruption {
+  Verdict, agree, all_but, are_readable, one_is_left_out, one_verdict_is_true, spans_of,
+}
 import ./layout { Layout, positions }
 import ./plan { Plan }
 import ./problem { Problem }
-import ./rows { Finding }
-import ./sectors { Grid, Run }
-import ./stretches { Stretch }
+import ./rows { Finding, is_judged }
+import ./sectors { Grid, Run, is_lost, present_in, rows_cover_the_bytes }
+import ./stretches {
+  Stretch, are_joined, are_ordered, each_is_found, end_of, every_later_is_none, lookup,
+}
 
 pub type Outcome =
   | mend(Mending)
@@ -27,7 +33,70 @@ pub data Mending {
 pub data Rebuilt { cause: Cause, spares: Int }
 pub type Cause = lost | corrupt
 
-// There's a buffer and its address for each shard. Lost sectors aren't read.
+// What a repair is given. Its methods are the rules by which each row is judged.
+pub spec data Damaged {
+  layout: Layout,
+  shards: [[u8]],
+  grid: Grid,
+  missing: [Int],
+  unreadable: [Run],
+}
+
+pub spec fn Damaged.present(self, row: Int) -> [u8] {
+  present_in(@layout, @missing, @unreadable, row)
+}
+
+pub spec fn Damaged.has_verdict(self, row: Int, verdict: Verdict) -> Bool {
+  is_judged(@layout, @shards, @grid, @present(row), row, some(verdict))
+}
+
+// Why this row can't be mended, if it can't.
+pub spec fn Damaged.reason(self, row: Int) -> Reason? {
+  if @present(row).size < @layout.data_shards { return :too_many_losses }
+  if @has_verdict(row, :inconsistent) { :disagreement } else { none }
+}
+
+// Why this sector is to be rebuilt, if it is.
+pub spec fn Damaged.cause(self, shard: u8, row: Int) -> Cause? {
+  if is_lost(@missing, @unreadable, shard, row) { return :lost }
+  if @has_verdict(row, :corrupt(shard)) { :corrupt } else { none }
+}
+
+// The list gives every row that can't be mended and no other, with its reason.
+pub spec fn Damaged.is_refused_by(self, list: [Stretch<Reason>]) -> Bool {
+  not list.is_empty()
+    and are_joined(list, @grid.row_count())
+    and every row in 0..@grid.row_count() { lookup(list, row) == @reason(row) }
+}
+
+// The list gives every sector of this shard that's to be rebuilt and no other, with its cause and
+// its row's spares.
+pub spec fn Damaged.is_reported_by(self, shard: u8, list: [Stretch<Rebuilt>]) -> Bool {
+  are_joined(list, @grid.row_count()) and every row in 0..@grid.row_count() {
+    match lookup(list, row) {
+      none => @cause(shard, row) is none
+      some(it) => @cause(shard, row) == some(it.cause)
+        and it.spares == @present(row).size - @layout.data_shards
+    }
+  }
+}
+
+// The shards whose sectors in this row are neither lost nor corrupt.
+pub spec fn Damaged.kept(self, row: Int) -> [u8] {
+  @layout.numbers().filter(shard => @cause(shard, row) is none)
+}
+
+// The plan, if there is one, works out all the shards that aren't kept from the first that are.
+pub spec fn fills_in(layout: Layout, kept: [u8], job: Plan?) -> Bool {
+  kept.size >= layout.data_shards and match job {
+    none => every shard in layout.numbers() { kept.has(shard) }
+    some(it) => it.interpolates(kept[..layout.data_shards])
+      and every shard in layout.numbers() { it.targets.has(shard) == not kept.has(shard) }
+  }
+}
+
+// There's a buffer and its address for each shard. Lost sectors aren't read. proved.stet says what
+// the stripe holds once the steps have been run.
 export fn plan_repair(
   layout: Layout,
   shards: [[u8]],
@@ -37,19 +106,86 @@ export fn plan_repair(
   unreadable: [Run],
 ) -> Outcome fails Problem {
   require addresses.size == shards.size
+  claim succeeds
+    == (shards.size == layout.total()
+      and are_apart(spans_of(shards, addresses))
+      and have_one_size(spans_of(shards, addresses))
+      and Grid.new(shards[0].size, sector_size) returns grid
+      and sectors.are_valid(layout, grid.row_count(), missing, unreadable))
+  claim if fails Problem(problem) {
+    buffers.have_problem(spans_of(shards, addresses), layout.total(), problem)
+      or (problem is :bad_sector_size(_) and sector_size < 1)
+      or (shards.size > 0
+        and Grid.new(shards[0].size, sector_size) returns grid
+        and sectors.has_problem(layout, grid.row_count(), missing, unreadable, problem))
+  }
+
+  claim if succeeds
+      and result is :refuse(list)
+      and Grid.new(shards[0].size, sector_size) returns grid {
+    Damaged { layout, shards, grid, missing, unreadable }.is_refused_by(list)
+  }
+
+  claim if succeeds
+      and result is :mend(mending)
+      and Grid.new(shards[0].size, sector_size) returns grid {
+    spec stripe = Damaged { layout, shards, grid, missing, unreadable }
+    (every row in 0..grid.row_count() { stripe.reason(row) is none })
+      and mending.report.size == layout.total()
+      and (every shard in layout.numbers() { stripe.is_reported_by(shard, mending.report[shard]) })
+      and are_ordered(mending.steps, grid.size)
+      and (every step in mending.steps {
+        step.value.size == grid.size and step.value.fits(spans_of(shards, addresses))
+      })
+      and every at in 0..grid.size {
+        fills_in(layout, stripe.kept(grid.row_of(at)), lookup(mending.steps, at))
+      }
+  }
+
+  claim never panics
+  claim terminates
 
   spans = spans_of(shards, addresses)
   buffers.check(spans, layout.total())
   grid = Grid.new(buffers.common_size(spans, positions(layout.numbers())), sector_size)
   bands = sectors.present(layout, grid.row_count(), missing, unreadable)
+  spec stripe = Damaged { layout, shards, grid, missing, unreadable }
+  prove every shard in shards { shard.size == grid.size }
+  proof bands_are_readable(stripe, bands)
   findings = rows.judge(layout, shards, grid, bands)
+  prove are_true(stripe, findings)
+  proof findings_follow_the_rules(stripe, findings)
 
   unmendable = stretches.select(findings, reason_to_refuse)
+  prove every row in 0..grid.row_count() { lookup(unmendable, row) == stripe.reason(row) }
   if not unmendable.is_empty() { return :refuse(unmendable) }
 
-  report = layout.numbers()
-    .map(shard => stretches.select(findings, finding => rebuilt(layout, finding, shard)))
-  :mend(Mending { steps: steps(layout, spans, grid, findings), report })
+  prove every row in 0..grid.row_count() { stripe.reason(row) is none }
+  proof enough_are_kept(stripe, findings)
+  report = layout.numbers().map(shard => report_on(layout, findings, shard))
+  prove every shard in layout.numbers() { stripe.is_reported_by(shard, report[shard]) }
+  list = steps(layout, spans, grid, findings)
+  prove every at in 0..grid.size {
+    fills_in(layout, stripe.kept(grid.row_of(at)), lookup(list, at))
+  } by {
+    rows_cover_the_bytes(grid, grid.row_count())
+  }
+
+  :mend(Mending { steps: list, report })
+}
+
+fn report_on(layout: Layout, findings: [Stretch<Finding>], shard: u8) -> List<Stretch<Rebuilt>> {
+  proved require are_ordered(findings, end_of(findings))
+  claim are_joined(result, end_of(findings))
+  claim every row: Int {
+    lookup(result, row)
+      == if lookup(findings, row) is some(finding) { rebuilt(layout, finding, shard) } else { none }
+  }
+
+  claim never panics
+  claim terminates
+
+  stretches.select(findings, finding => rebuilt(layout, finding, shard))
 }
 
 fn reason_to_refuse(finding: Finding) -> Reason? {
@@ -74,19 +210,60 @@ fn steps(
   grid: Grid,
   findings: [Stretch<Finding>],
 ) -> List<Stretch<Plan>> fails Problem {
-  var list = List<Stretch<Plan>>()
-  for stretch in findings {
-    finding = stretch.value
-    targets = layout.numbers().filter(shard => rebuilt(layout, finding, shard) is not none)
-    if targets.is_empty() { continue }
-    kept = finding.present.filter(shard => rebuilt(layout, finding, shard) is none)
-    value = plan.interpolating(spans, kept[..layout.data_shards], targets)
-    list.push(Stretch {
-      start: grid.offset_of(stretch.start),
-      end: grid.offset_of(stretch.end),
-      value,
-    })
+  proved require spans.size == layout.total(), every span in spans { span.size == grid.size }
+  proved require are_ordered(findings, grid.row_count())
+  proved require every stretch in findings {
+    kept_by(layout, stretch.value).size >= layout.data_shards
   }
 
+  claim succeeds and are_ordered(result, grid.size)
+  claim succeeds
+    and every step in result { step.value.size == grid.size and step.value.fits(spans) }
+  claim succeeds and every at in 0..grid.size {
+    is_planned(layout, lookup(findings, grid.row_of(at)), lookup(result, at))
+  }
+
+  claim never panics
+  claim terminates
+
+  var list = List<Stretch<Plan>>()
+  for i, stretch in findings {
+    invariant are_ordered(list, grid.offset_of(end_of(findings[..i])))
+    invariant every step in list { step.value.size == grid.size and step.value.fits(spans) }
+    invariant every at in 0..grid.size {
+      is_planned(layout, lookup(findings[..i], grid.row_of(at)), lookup(list, at))
+    }
+
+    (start, end) = (grid.offset_of(stretch.start), grid.offset_of(stretch.end))
+    proof rows_cover_the_bytes(grid, stretch.start)
+    proof rows_cover_the_bytes(grid, stretch.end)
+    proof every_later_is_none(list, start)
+    prove findings[..i + 1][..i] == findings[..i]
+    prove grid.offset_of(end_of(findings[..i])) <= start < end
+    job = plan_for(layout, spans, stretch.value)
+    spec before = list
+    if job is some(value) { list.push(Stretch { start, end, value }) }
+    prove list[..before.size] == before
+    prove every at in 0..grid.size {
+      lookup(list, at) == if start <= at < end { job } else { lookup(before, at) }
+    }
+  }
+
+  prove findings[..findings.size] == findings
   list
+}
+
+// Returns the plan for a row that can be mended, or none if there's nothing to rebuild.
+fn plan_for(layout: Layout, spans: [Span], finding: Finding) -> Plan? fails Problem {
+  proved require spans.size == layout.total(), have_one_size(spans)
+  proved require kept_by(layout, finding).size >= layout.data_shards
+  claim succeeds and fills_in(layout, kept_by(layout, finding), result)
+  claim if succeeds and result is some(job) { job.size == spans[0].size and job.fits(spans) }
+  claim never panics
+  claim terminates
+
+  kept = layout.numbers().filter(shard => rebuilt(layout, finding, shard) is none)
+  if kept.size == layout.total() { return none }
+  targets = layout.numbers().filter(shard => not kept.has(shard))
+  plan.interpolating(spans, kept[..layout.data_shards], targets)
 }

@@ -1,15 +1,49 @@
 // Judges each row of sectors by itself. Nothing here writes to a shard.
 
-import ./corruption { Verdict }
+import ./corruption { Verdict, are_readable, is_verdict }
 import ./layout { Layout }
-import ./sectors { Grid }
-import ./stretches { Stretch }
+import ./sectors { Grid, rows_cover_the_bytes }
+import ./stretches {
+  Stretch, are_joined, are_ordered, each_is_found, end_of, every_later_is_none, lookup,
+}
 
 pub data Finding {
   // The shards whose sectors in this row aren't lost.
   present: List<u8>,
   // What checking those sectors showed, or none if they're too few to rebuild the others.
   verdict: Verdict?,
+}
+
+// The verdict is the true one for this row.
+pub spec fn is_judged(
+  layout: Layout,
+  shards: [[u8]],
+  grid: Grid,
+  present: [u8],
+  row: Int,
+  verdict: Verdict?,
+) -> Bool {
+  if not (0 <= row < grid.row_count()) { return false }
+  match verdict {
+    none => present.size < layout.data_shards
+    some(it) => present.size >= layout.data_shards
+      and is_verdict(layout, shards, present, grid.offset_of(row), grid.offset_of(row + 1), it)
+  }
+}
+
+// If some band has this row, then so does a finding, with the same shards and the true verdict.
+pub spec fn is_found(
+  layout: Layout,
+  shards: [[u8]],
+  grid: Grid,
+  bands: [Stretch<List<u8>>],
+  findings: [Stretch<Finding>],
+  row: Int,
+) -> Bool {
+  present = lookup(bands, row) else return true
+  lookup(findings, row) is some(finding)
+    and finding.present == present
+    and is_judged(layout, shards, grid, present, row, finding.verdict)
 }
 
 // Returns a finding for each row, given the shards that are present in it.
@@ -19,10 +53,31 @@ pub fn judge(
   grid: Grid,
   bands: [Stretch<List<u8>>],
 ) -> List<Stretch<Finding>> {
+  proved require are_ordered(bands, grid.row_count())
+  proved require every band in bands { are_readable(shards, band.value, grid.size) }
+  claim are_joined(result, grid.row_count())
+  claim every row in 0..grid.row_count() { is_found(layout, shards, grid, bands, result, row) }
+  claim never panics
+  claim terminates
+
   var findings = List<Stretch<Finding>>()
-  for band in bands {
+  for i, band in bands {
+    invariant are_joined(findings, end_of(bands[..i]))
+    invariant every done in 0..grid.row_count() {
+      is_found(layout, shards, grid, bands[..i], findings, done)
+    }
+
+    prove bands[..i + 1][..i] == bands[..i]
+    proof every_later_is_none(bands[..i], band.start)
     var row = band.start
     while row < band.end {
+      invariant band.start <= row <= band.end and are_joined(findings, row)
+      invariant every done in 0..row {
+        is_found(layout, shards, grid, bands[..i + 1], findings, done)
+      }
+
+      decreases band.end - row
+
       (end, verdict) = judge_next(layout, shards, grid, band.value, row, band.end)
       stretches.add(edit findings, row, end, Finding { present: band.value, verdict })
       row = end
@@ -42,6 +97,19 @@ fn judge_next(
   first: Size,
   limit: Size,
 ) -> (Size, Verdict?) {
+  proved require first < limit <= grid.row_count(), are_readable(shards, present, grid.size)
+  claim first < result.0 <= limit
+  claim every row in first..result.0 { is_judged(layout, shards, grid, present, row, result.1) }
+  claim never panics
+  claim terminates
+
+  prove every row in first..=limit {
+    grid.offset_of(first) <= grid.offset_of(row) <= grid.offset_of(limit) <= grid.size
+      and every at in 0..grid.size { (grid.offset_of(row) <= at) == (row <= grid.row_of(at)) }
+  } by {
+    rows_cover_the_bytes(grid, row)
+  }
+
   if present.size < layout.data_shards { return (limit, none) }
 
   start = grid.offset_of(first)

@@ -115,3 +115,155 @@ proof fn basis_is_predicted(column: [u8], basis: [u8]) {
     passes_through(basis, bytes_of(column, basis), i)
   }
 }
+
+// How far the last value is from the one that the others give it.
+spec fn syndrome(numbers: [u8], values: [u8]) -> u8 {
+  last = numbers.size - 1
+  if last < 0 or values.size != numbers.size { return 0 }
+  values[last] ^ weighted_sum(row_of(numbers[..last], numbers[last]), values[..last])
+}
+
+spec fn row_of(sources: [u8], target: u8) -> [u8] {
+  sources.map(source => weight_of(sources, source, target))
+}
+
+// Each shard's byte, times its number's difference from `root`.
+spec fn scaled_bytes_of(column: [u8], numbers: [u8], root: u8) -> [u8] {
+  numbers.map(number => times(number ^ root, byte_at(column, number)))
+}
+
+// Say that all but the culprit lie on p. Scaled, they all lie on (x - culprit) p, and so does the
+// culprit, whose byte becomes 0. With two spares, that polynomial is short enough to have no
+// syndrome.
+proof fn syndromes_name_the_culprit(layout: Layout, column: [u8], numbers: [u8], culprit: u8) {
+  require numbers.size >= layout.data_shards + 2, numbers.all_distinct(number => number)
+  claim if agree_in(layout, column, all_but(numbers, culprit)) {
+    times(culprit, syndrome(numbers, bytes_of(column, numbers)))
+      == syndrome(numbers, scaled_bytes_of(column, numbers, 0))
+  }
+
+  if agree_in(layout, column, all_but(numbers, culprit)) {
+    one_is_left_out(numbers, culprit)
+    agreeing_shards_lie_on_it(layout, column, all_but(numbers, culprit))
+    p = polynomial_of(layout, column, all_but(numbers, culprit))
+    prove every number in all_but(numbers, culprit) {
+      byte_at(column, number) == value_at(p, number)
+    }
+
+    q = add_multiple([0] + p, culprit, p)
+    values = scaled_bytes_of(column, numbers, culprit)
+    prove every j, number in numbers { values[j] == value_at(q, number) } by {
+      values_add([0] + p, culprit, p, number)
+      prove ([u8(0)] + p)[1..] == p
+      distributes(number, culprit, value_at(p, number))
+    }
+
+    last = numbers.size - 1
+    row = row_of(numbers[..last], numbers[last])
+    recovers(q, numbers[..last], values[..last], numbers[last], row)
+    scaling_distributes(row, column, numbers, culprit, last)
+    (byte, sum) =
+      (byte_at(column, numbers[last]), weighted_sum(row, bytes_of(column, numbers)[..last]))
+    (own, others) =
+      (times(numbers[last], byte), weighted_sum(row, scaled_bytes_of(column, numbers, 0)[..last]))
+    prove syndrome(numbers, bytes_of(column, numbers)) == byte ^ sum
+    prove syndrome(numbers, scaled_bytes_of(column, numbers, 0)) == own ^ others
+    distributes(numbers[last], culprit, byte)
+    prove own ^ times(culprit, byte) == others ^ times(culprit, sum)
+    distributes(byte, sum, culprit)
+    changes_sides(own, times(culprit, byte), others, times(culprit, sum))
+  }
+}
+
+proof fn changes_sides(a: u8, b: u8, c: u8, d: u8) {
+  claim (a ^ b == c ^ d) == (a ^ c == b ^ d) by bits
+}
+
+proof fn scaling_distributes(row: [u8], column: [u8], numbers: [u8], root: u8, count: Int) {
+  require 0 <= count <= numbers.size, count <= row.size
+  claim weighted_sum(row, scaled_bytes_of(column, numbers, root)[..count])
+    == weighted_sum(row, scaled_bytes_of(column, numbers, 0)[..count])
+      ^ times(root, weighted_sum(row, bytes_of(column, numbers)[..count]))
+  decreases count
+
+  if count > 0 {
+    j = count - 1
+    (number, byte) = (numbers[j], byte_at(column, numbers[j]))
+    (plain, scaled) = (
+      weighted_sum(row, bytes_of(column, numbers)[..j]),
+      weighted_sum(row, scaled_bytes_of(column, numbers, 0)[..j]),
+    )
+    scaling_distributes(row, column, numbers, root, j)
+    distributes(number, root, byte)
+    distributes(times(number, byte), times(root, byte), row[j])
+    distributes(plain, times(row[j], byte), root)
+    swaps(row[j], root, byte)
+    regroups(
+      scaled,
+      times(root, plain),
+      times(row[j], times(number, byte)),
+      times(root, times(row[j], byte)),
+    )
+  }
+}
+
+// Shards that agree lie on one polynomial.
+pub spec fn polynomial_of(layout: Layout, column: [u8], numbers: [u8]) -> [u8] {
+  claim result.size <= layout.data_shards
+
+  basis = numbers[..min(layout.data_shards, numbers.size)]
+  through(basis, bytes_of(column, basis))
+}
+
+pub proof fn agreeing_shards_lie_on_it(layout: Layout, column: [u8], numbers: [u8]) {
+  require agree_in(layout, column, numbers), numbers.all_distinct(number => number)
+  claim every number in numbers {
+    byte_at(column, number) == value_at(polynomial_of(layout, column, numbers), number)
+  }
+
+  basis_is_predicted(column, numbers[..layout.data_shards])
+}
+
+// With two spares, no two shards can each explain a disagreement, since the rest fix the
+// polynomial.
+pub proof fn one_verdict_is_true(
+  layout: Layout,
+  shards: [[u8]],
+  present: [u8],
+  start: Int,
+  end: Int,
+  first: Verdict,
+  second: Verdict,
+) {
+  require present.all_distinct(number => number),
+    is_verdict(layout, shards, present, start, end, first)
+  claim is_verdict(layout, shards, present, start, end, second) == (first == second)
+
+  if first is :corrupt(a)
+      and second is :corrupt(b)
+      and a != b
+      and is_verdict(layout, shards, present, start, end, second) {
+    prove every at in start..end { agree_in(layout, column_at(shards, at), present) } by {
+      two_culprits_are_none(layout, column_at(shards, at), present, a, b)
+    }
+  }
+}
+
+proof fn two_culprits_are_none(layout: Layout, column: [u8], numbers: [u8], a: u8, b: u8) {
+  require numbers.size >= layout.data_shards + 2, numbers.all_distinct(number => number), a != b
+  require agree_in(layout, column, all_but(numbers, a)),
+    agree_in(layout, column, all_but(numbers, b))
+  claim agree_in(layout, column, numbers)
+
+  one_is_left_out(numbers, a)
+  one_is_left_out(numbers, b)
+  one_is_left_out(all_but(numbers, a), b)
+  agreeing_shards_lie_on_it(layout, column, all_but(numbers, a))
+  agreeing_shards_lie_on_it(layout, column, all_but(numbers, b))
+  (p, q) = (
+    polynomial_of(layout, column, all_but(numbers, a)),
+    polynomial_of(layout, column, all_but(numbers, b)),
+  )
+  points_decide(p, q, all_but(all_but(numbers, a), b), a)
+  agrees_if_right(layout, column, numbers, p)
+}
