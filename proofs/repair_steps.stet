@@ -132,6 +132,13 @@ proof fn enough_are_kept(stripe: Damaged, findings: [Stretch<Finding>]) {
 pub proof fn kept_shards_agree(stripe: Damaged, row: Size) {
   require row < stripe.grid.row_count(), stripe.reason(row) is none
   claim stripe.kept(row).size >= stripe.layout.data_shards
+  claim stripe.kept(row).all_distinct(number => number)
+  claim stripe.kept(row) == stripe.present(row)
+    or (stripe.present(row).size >= stripe.layout.data_shards + 2
+      and any culprit in stripe.present(row) {
+        stripe.kept(row) == all_but(stripe.present(row), culprit)
+      })
+
   claim agree(
     stripe.layout,
     stripe.shards,
