@@ -182,13 +182,7 @@ fn weigh(weights: [u8], values: [u8]) -> u8 {
   claim result == weighted_sum(weights, values)
 
   var sum: u8 = 0
-  for j, value in values {
-    invariant sum == weighted_sum(weights, values[..j])
-
-    prove field.multiply(weights[j], value) == times(weights[j], value)
-    prove values[..j + 1][..j] == values[..j]
-    sum ^= field.multiply(weights[j], value)
-  }
+  for j, value in values { sum ^= field.multiply(weights[j], value) }
 
   sum
 }

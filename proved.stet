@@ -4,8 +4,8 @@
 
 import ./buffers { Span }
 import ./corruption {
-  agree, agree_in, agreeing_shards_lie_on_it, polynomial_of, agrees_if_right, all_but,
-  few_wrong_bytes_show, fewer_are_wrong, one_is_left_out, verify, wrong_count,
+  agree, agree_in, agreeing_shards_lie_on_it, agrees_if_right, all_but, few_wrong_bytes_show,
+  fewer_are_wrong, one_is_left_out, polynomial_of, verify, wrong_count,
 }
 import ./kernel { byte_at, column_at }
 import ./layout { Layout }
@@ -392,9 +392,7 @@ pub proof fn repair_writes_what_it_reports(
   if plan_repair(layout, shards, addresses, sector_size, missing, unreadable) returns :mend(mending)
       and Grid.new(shards[0].size, sector_size) returns grid {
     stripe = Damaged { layout, shards, grid, missing, unreadable }
-    rows_cover_the_bytes(grid, grid.row_count())
     prove layout.numbers().has(shard) and stripe.is_reported_by(shard, mending.report[shard])
-    prove fills_in(layout, stripe.kept(grid.row_of(at)), lookup(mending.steps, at))
     prove stripe.kept(grid.row_of(at)).has(shard) == (stripe.cause(shard, grid.row_of(at)) is none)
   }
 }
@@ -420,7 +418,6 @@ pub proof fn repair_leaves_shards_that_agree(
       and Grid.new(shards[0].size, sector_size) returns grid {
     stripe = Damaged { layout, shards, grid, missing, unreadable }
     (row, column) = (grid.row_of(at), column_at(shards, at))
-    is_in_its_row(grid, at)
     kept_shards_agree(stripe, row)
     agreeing_shards_lie_on_it(layout, column, stripe.kept(row))
     p = polynomial_of(layout, column, stripe.kept(row))
@@ -561,10 +558,8 @@ pub proof fn repair_restores_every_byte(
       :refuse(list) => {
         row = list[0].start
         each_is_found(list, grid.row_count())
-        prove lookup(list, row) == some(list[0].value)
         rows_cover_the_bytes(grid, row)
         rows_cover_the_bytes(grid, row + 1)
-        prove every at in grid.offset_of(row)..grid.offset_of(row + 1) { at / sector_size == row }
         prove every at in grid.offset_of(row)..grid.offset_of(row + 1) {
           is_on_polynomial(layout, column_at(original, at))
         } by {
@@ -607,9 +602,6 @@ proof fn at_most_one_is_wrong(
     present.all_distinct(number => number)
   claim wrong_count(column_at(shards, at), column_at(original, at), present)
     <= if present.size >= layout.data_shards + 2 { 1 } else { 0 }
-
-  one_is_left_out(present, suspect)
-  fewer_are_wrong(column_at(shards, at), column_at(original, at), present, suspect)
 }
 
 proof fn can_be_mended(stripe: Damaged, original: [[u8]], row: Size, suspect: u8) {
@@ -623,7 +615,6 @@ proof fn can_be_mended(stripe: Damaged, original: [[u8]], row: Size, suspect: u8
 
   (layout, present) = (stripe.layout, stripe.present(row))
   (start, end) = (stripe.grid.offset_of(row), stripe.grid.offset_of(row + 1))
-  rows_cover_the_bytes(stripe.grid, row)
   present_are_not_lost(stripe, row)
   one_is_left_out(present, suspect)
   prove is_within_spares(layout, original, stripe.shards, present, suspect, start)
@@ -637,18 +628,12 @@ proof fn can_be_mended(stripe: Damaged, original: [[u8]], row: Size, suspect: u8
     p = through(layout.data_numbers(), column_at(original, at)[..layout.data_shards])
     agrees_if_right(layout, column_at(stripe.shards, at), intact, p)
   }
-
-  prove agree(layout, stripe.shards, intact, start, end)
 }
 
 proof fn is_in_its_row(grid: Grid, at: Size) {
   require at < grid.size
   claim grid.row_of(at) < grid.row_count()
   claim grid.offset_of(grid.row_of(at)) <= at < grid.offset_of(grid.row_of(at) + 1)
-
-  rows_cover_the_bytes(grid, grid.row_count())
-  rows_cover_the_bytes(grid, grid.row_of(at))
-  rows_cover_the_bytes(grid, grid.row_of(at) + 1)
 }
 
 // If the shards that are kept lie on a polynomial, then so do those that are filled in.

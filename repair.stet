@@ -11,7 +11,7 @@ import ./layout { Layout, positions }
 import ./plan { Plan }
 import ./problem { Problem }
 import ./rows { Finding, is_judged }
-import ./sectors { Grid, Run, is_lost, present_in, rows_cover_the_bytes }
+import ./sectors { Grid, Run, is_lost, present_in }
 import ./stretches {
   Stretch, are_joined, are_ordered, each_is_found, end_of, every_later_is_none, lookup,
 }
@@ -150,25 +150,19 @@ export fn plan_repair(
   grid = Grid.new(buffers.common_size(spans, positions(layout.numbers())), sector_size)
   bands = sectors.present(layout, grid.row_count(), missing, unreadable)
   spec stripe = Damaged { layout, shards, grid, missing, unreadable }
-  prove every shard in shards { shard.size == grid.size }
   proof bands_are_readable(stripe, bands)
   findings = rows.judge(layout, shards, grid, bands)
-  prove are_true(stripe, findings)
   proof findings_follow_the_rules(stripe, findings)
 
   unmendable = stretches.select(findings, reason_to_refuse)
-  prove every row in 0..grid.row_count() { lookup(unmendable, row) == stripe.reason(row) }
   if not unmendable.is_empty() { return :refuse(unmendable) }
 
-  prove every row in 0..grid.row_count() { stripe.reason(row) is none }
   proof enough_are_kept(stripe, findings)
   report = layout.numbers().map(shard => report_on(layout, findings, shard))
   prove every shard in layout.numbers() { stripe.is_reported_by(shard, report[shard]) }
   list = steps(layout, spans, grid, findings)
   prove every at in 0..grid.size {
     fills_in(layout, stripe.kept(grid.row_of(at)), lookup(list, at))
-  } by {
-    rows_cover_the_bytes(grid, grid.row_count())
   }
 
   :mend(Mending { steps: list, report })
@@ -229,27 +223,18 @@ fn steps(
   var list = List<Stretch<Plan>>()
   for i, stretch in findings {
     invariant are_ordered(list, grid.offset_of(end_of(findings[..i])))
-    invariant every step in list { step.value.size == grid.size and step.value.fits(spans) }
+
+    // Each byte of the rows so far has its row's plan, and no other byte has one.
     invariant every at in 0..grid.size {
       is_planned(layout, lookup(findings[..i], grid.row_of(at)), lookup(list, at))
     }
 
     (start, end) = (grid.offset_of(stretch.start), grid.offset_of(stretch.end))
-    proof rows_cover_the_bytes(grid, stretch.start)
-    proof rows_cover_the_bytes(grid, stretch.end)
     proof every_later_is_none(list, start)
-    prove findings[..i + 1][..i] == findings[..i]
-    prove grid.offset_of(end_of(findings[..i])) <= start < end
     job = plan_for(layout, spans, stretch.value)
-    spec before = list
     if job is some(value) { list.push(Stretch { start, end, value }) }
-    prove list[..before.size] == before
-    prove every at in 0..grid.size {
-      lookup(list, at) == if start <= at < end { job } else { lookup(before, at) }
-    }
   }
 
-  prove findings[..findings.size] == findings
   list
 }
 

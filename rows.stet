@@ -2,10 +2,8 @@
 
 import ./corruption { Verdict, are_readable, is_verdict }
 import ./layout { Layout }
-import ./sectors { Grid, rows_cover_the_bytes }
-import ./stretches {
-  Stretch, are_joined, are_ordered, each_is_found, end_of, every_later_is_none, lookup,
-}
+import ./sectors { Grid }
+import ./stretches { Stretch, are_joined, are_ordered, end_of, every_later_is_none, lookup }
 
 pub data Finding {
   // The shards whose sectors in this row aren't lost.
@@ -67,7 +65,6 @@ pub fn judge(
       is_found(layout, shards, grid, bands[..i], findings, done)
     }
 
-    prove bands[..i + 1][..i] == bands[..i]
     proof every_later_is_none(bands[..i], band.start)
     var row = band.start
     while row < band.end {
@@ -102,13 +99,6 @@ fn judge_next(
   claim every row in first..result.0 { is_judged(layout, shards, grid, present, row, result.1) }
   claim never panics
   claim terminates
-
-  prove every row in first..=limit {
-    grid.offset_of(first) <= grid.offset_of(row) <= grid.offset_of(limit) <= grid.size
-      and every at in 0..grid.size { (grid.offset_of(row) <= at) == (row <= grid.row_of(at)) }
-  } by {
-    rows_cover_the_bytes(grid, row)
-  }
 
   if present.size < layout.data_shards { return (limit, none) }
 

@@ -108,13 +108,8 @@ pub fn present(
     List.filled_by(layout.total(), shard => if missing.has(shard) { row_count } else { 0 })
   var rows = List<Stretch<List<u8>>>(), row: Size = 0, next: Size = 0
   while row < row_count {
-    invariant row <= row_count and are_joined(rows, row)
-    invariant every done in 0..row {
-      lookup(rows, done) == some(present_in(layout, missing, unreadable, done))
-    }
-
-    invariant next <= runs.size and lost_until.size == layout.total()
-    invariant every run in runs[..next] { run.first <= row }
+    // The runs before `next` have all begun, so one number for each shard says what they still
+    // cover.
     invariant every shard, until in lost_until {
       every later in row..row_count {
         (later < until) == is_lost(missing, runs[..next], shard, later)
@@ -132,7 +127,6 @@ pub fn present(
         }
       }
 
-      prove runs[..next + 1] == runs[..next] + [runs[next]]
       run = runs[next]
       lost_until[run.shard] = max(lost_until[run.shard], run.first + run.count)
       next += 1
@@ -149,14 +143,6 @@ pub fn present(
 
     numbers = layout.numbers().filter(shard => lost_until[shard] <= row)
     prove every later in row..end { numbers == present_in(layout, missing, unreadable, later) } by {
-      prove every shard in 0..layout.total() {
-        is_lost(missing, runs[..next], shard, later) == is_lost(missing, runs, shard, later)
-      }
-
-      prove every shard in 0..layout.total() {
-        is_lost(missing, unreadable, shard, later) == is_lost(missing, runs, shard, later)
-      }
-
       prove every shard in layout.numbers() {
         (lost_until[shard] <= row) == not is_lost(missing, unreadable, shard, later)
       }

@@ -63,7 +63,6 @@ pub fn select<T: Owned + Equal + Copy, U: Owned + Equal + Copy>(
     }
 
     prove list[..i + 1][..i] == list[..i]
-    proof every_later_is_none(picked, stretch.start)
     if pick(stretch.value) is some(value) { add(edit picked, stretch.start, stretch.end, value) }
   }
 

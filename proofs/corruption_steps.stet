@@ -166,8 +166,6 @@ proof fn syndromes_name_the_culprit(layout: Layout, column: [u8], numbers: [u8],
       (byte_at(column, numbers[last]), weighted_sum(row, bytes_of(column, numbers)[..last]))
     (own, others) =
       (times(numbers[last], byte), weighted_sum(row, scaled_bytes_of(column, numbers, 0)[..last]))
-    prove syndrome(numbers, bytes_of(column, numbers)) == byte ^ sum
-    prove syndrome(numbers, scaled_bytes_of(column, numbers, 0)) == own ^ others
     distributes(numbers[last], culprit, byte)
     prove own ^ times(culprit, byte) == others ^ times(culprit, sum)
     distributes(byte, sum, culprit)

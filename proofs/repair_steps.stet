@@ -56,7 +56,6 @@ proof fn one_follows_the_rules(stripe: Damaged, row: Int, finding: Finding) {
   require is_true(stripe, row, finding)
   claim follows_the_rules(stripe, row, finding)
 
-  present_are_not_lost(stripe, row)
   (start, end) = (stripe.grid.offset_of(row), stripe.grid.offset_of(row + 1))
   prove every shard: u8 {
     stripe.has_verdict(row, :corrupt(shard)) == (finding.verdict == some(:corrupt(shard)))
@@ -72,18 +71,6 @@ proof fn one_follows_the_rules(stripe: Damaged, row: Int, finding: Finding) {
         :corrupt(shard),
       )
     }
-  }
-
-  if finding.verdict is some(verdict) {
-    one_verdict_is_true(
-      stripe.layout,
-      stripe.shards,
-      stripe.present(row),
-      start,
-      end,
-      verdict,
-      :inconsistent,
-    )
   }
 
   prove every shard in stripe.layout.numbers() {
@@ -111,7 +98,6 @@ proof fn bands_are_readable(stripe: Damaged, bands: [Stretch<List<u8>>]) {
   claim every band in bands { are_readable(stripe.shards, band.value, stripe.grid.size) } by {
     each_is_found(bands, stripe.grid.row_count())
     prove lookup(bands, band.start) == some(band.value)
-    present_are_not_lost(stripe, band.start)
   }
 }
 
@@ -122,7 +108,6 @@ proof fn enough_are_kept(stripe: Damaged, findings: [Stretch<Finding>]) {
     kept_by(stripe.layout, stretch.value).size >= stripe.layout.data_shards
   } by {
     each_is_found(findings, stripe.grid.row_count())
-    prove lookup(findings, stretch.start) == some(stretch.value)
     one_follows_the_rules(stripe, stretch.start, stretch.value)
     kept_shards_agree(stripe, stretch.start)
   }
@@ -167,9 +152,7 @@ pub proof fn kept_shards_agree(stripe: Damaged, row: Size) {
     }
 
     all_but_the_culprit_are_kept(stripe, row, culprit, layout.numbers())
-    prove stripe.kept(row) == all_but(present, culprit)
   } else {
-    prove stripe.has_verdict(row, :consistent)
     prove stripe.kept(row) == present
   }
 }
