@@ -158,7 +158,8 @@ export fn plan_repair(
   if not unmendable.is_empty() { return :refuse(unmendable) }
 
   proof enough_are_kept(stripe, findings)
-  report = layout.numbers().map(shard => report_on(layout, findings, shard))
+  report = layout.numbers()
+    .map(shard => stretches.select(findings, finding => rebuilt(layout, finding, shard)))
   prove every shard in layout.numbers() { stripe.is_reported_by(shard, report[shard]) }
   list = steps(layout, spans, grid, findings)
   prove every at in 0..grid.size {
@@ -166,20 +167,6 @@ export fn plan_repair(
   }
 
   :mend(Mending { steps: list, report })
-}
-
-fn report_on(layout: Layout, findings: [Stretch<Finding>], shard: u8) -> List<Stretch<Rebuilt>> {
-  proved require are_ordered(findings, end_of(findings))
-  claim are_joined(result, end_of(findings))
-  claim every row: Int {
-    lookup(result, row)
-      == if lookup(findings, row) is some(finding) { rebuilt(layout, finding, shard) } else { none }
-  }
-
-  claim never panics
-  claim terminates
-
-  stretches.select(findings, finding => rebuilt(layout, finding, shard))
 }
 
 fn reason_to_refuse(finding: Finding) -> Reason? {
