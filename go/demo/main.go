@@ -10,7 +10,7 @@ import (
 	"shards"
 )
 
-const dataShards, parityShards, shardSize = 4, 3, 10
+const dataShards, parityShards, shardSize, sectorSize = 4, 3, 10, 2
 
 // What it costs to read each disk. Disk 2 is spun down.
 var costs = []uint64{1, 1, 50, 1, 2, 2, 3}
@@ -83,6 +83,19 @@ func (a *array) scrub() error {
 	return err
 }
 
+// repair mends the disks sector by sector. A daemon would write back each run that it's told of.
+func (a *array) repair(unreadable []shards.Run) error {
+	report, err := a.code.Repair(a.disks, sectorSize, nil, unreadable)
+	for _, run := range report {
+		cause := "lost"
+		if run.Corrupt {
+			cause = "corrupt"
+		}
+		fmt.Printf("  write back %+v: %s, with %d spares\n", run.Run, cause, run.Spares)
+	}
+	return err
+}
+
 func (a *array) show(event string) {
 	fmt.Printf("%-11s %s\n", event, bytes.Join(a.disks[:dataShards], []byte("|")))
 }
@@ -110,6 +123,17 @@ func main() {
 	a.show("bit flipped")
 	check(a.scrub())
 	a.show("scrubbed")
+
+	// Four disks are too many to lose whole, but these lose different sectors.
+	var unreadable []shards.Run
+	for disk := range 4 {
+		unreadable = append(unreadable, shards.Run{Shard: disk, First: disk, Count: 1})
+		copy(a.disks[disk][disk*sectorSize:], "??")
+	}
+	a.disks[1][8] ^= 0x04
+	a.show("bad sectors")
+	check(a.repair(unreadable))
+	a.show("repaired")
 
 	fmt.Println("losing four:", a.replace(0, 1, 2, 3))
 }
