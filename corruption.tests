@@ -58,7 +58,7 @@ test "with three spares, two corrupt shards never pass for one" {
   expect verdict(3, stripe, []) == :inconsistent
 }
 
-// With three data shards the stripe agrees, so it passes any check that needs only two spares.
+// The syndromes use just two spares, so a valid 3+2 stripe passes them even when it's taken as 1+4.
 test "damage that leaves both syndromes 0 blames nobody" {
   stripe = random_stripe(8, 3, 5, 1)
   expect syndromes(stripe.map(shard => shard[..]), [0, 1, 2, 3, 4], 0) == (0, 0)
