@@ -29,12 +29,11 @@ None.
 - An update needs every parity shard's part. For a parity disk that's down, pass a scratch buffer.
 - Any two buffers of a call that share a byte are refused, even if neither would be written, as
   with an update's old and new bytes.
-- A stripe may have no parity shards, and its shards may have no bytes. Then it has no rows, so a
-  repair succeeds with an empty report however many shards are missing, and any run is outside it.
-- A repair judges each row by itself, and is refused whole if any row can't be mended. Even when too
-  many whole shards are missing, its error lists rows.
-- A repair reports every lost sector, even one that held the right bytes. A row's spares are the
-  parity shards less its lost sectors, so a corrupt sector doesn't lower them.
+- A stripe may have no parity shards, and its shards may have no bytes.
+- A stripe with no bytes has no rows, so a repair succeeds with an empty report however many shards
+  are missing, and any run is outside it.
+- Even when too many whole shards are missing, a repair's error lists rows.
+- A repair reports every lost sector, even one that held the right bytes.
 - A repair checks its arguments before it judges any row, so an overlap or an invalid argument is
   never reported as damage.
 - If the library runs out of memory or meets a bug, the call returns `ErrInternal` and the daemon
