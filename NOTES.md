@@ -1,16 +1,21 @@
 # Notes
 
 ## Open questions about the spec
-None.
+- **What should a queue do when two writes cover the same byte of one shard?** The ticket says that
+  each write changes the parity as `Update` does, and also that its old bytes are as read from disk.
+  But then both have the same old byte, and two updates leave parity that matches neither write, so
+  a later rebuild gives wrong bytes. We keep rule 3: that byte is updated once, from the oldest
+  write's old byte to the newest write's new one. So the daemon has to put such writes on disk in
+  the queue's order. The alternative is to refuse the queue.
 
 ## Rules that must always hold
 1. If I lose no more shards than I have parity shards, I get them all back, byte for byte.
 2. A rebuild reads no lost shard, and no other set of survivors that would do is cheaper.
-3. Updating parity after a small write gives the same bytes as computing it again.
+3. Updating parity after a small write, or a queue of them, gives the same bytes as computing it again.
 4. If my buffers overlap, or I've lost too many shards, or the call is refused for any other reason,
-   none of my bytes change.
+   none of my bytes change. That holds for a queue even when only its last write is at fault.
 5. A call that succeeds writes only the shards that I asked for. A repair writes only the sectors
-   that it reports.
+   that it reports. A queue writes only parity, and only at the offsets that its writes cover.
 6. If one shard is corrupt and two parity shards are spare, I'm told which. With one spare, I'm told
    that something is wrong, and no shard is blamed.
 7. A call keeps no memory, however it ends.
@@ -29,6 +34,10 @@ None.
 - An update needs every parity shard's part. For a parity disk that's down, pass a scratch buffer.
 - Any two buffers of a call that share a byte are refused, even if neither would be written, as
   with an update's old and new bytes.
+- A queue is checked for the number of parity buffers, then for overlap, then for the parity's sizes,
+  and then write by write. The error names the first write that's invalid.
+- A queued write of no bytes is invalid if its offset is past the end of the parity. With no parity
+  shards there's no end, so any offset from 0 up is valid.
 - A stripe may have no parity shards, and its shards may have no bytes.
 - A stripe with no bytes has no rows, so a repair succeeds with an empty report however many shards
   are missing, and any run is outside it.
