@@ -55,6 +55,25 @@ pub fn check(buffers: [Span], needed: Size) fails Problem {
   }
 }
 
+// The same as `check`, but it may name a different pair. It sorts, since a call that isn't limited
+// to a stripe's worth of buffers has too many pairs to try.
+pub fn check_many(buffers: [Span], needed: Size) fails Problem {
+  if buffers.size != needed {
+    fail :wrong_buffer_count(Count { given: buffers.size, needed })
+  }
+
+  order = List
+    .filled_by(buffers.size, at => Size(at))
+    .filter(at => buffers[at].size > 0)
+    .sorted_by(at => buffers[at].address)
+  for i in 1..order.size {
+    (lower, higher) = (order[i - 1], order[i])
+    if starts_in(buffers[higher], buffers[lower]) {
+      fail :overlap(Pair { first: min(lower, higher), second: max(lower, higher) })
+    }
+  }
+}
+
 fn starts_in(inner: Span, outer: Span) -> Bool {
   inner.size > 0 and inner.address >= outer.address and inner.address - outer.address < outer.size
 }
