@@ -12,9 +12,20 @@ pub type Problem =
   | bad_sector_size(Int)
   // The unreadable run at this position in its list.
   | bad_run(Int)
+  | bad_write(BadWrite)
 
 pub data Count { given: Int, needed: Int }
 pub data Pair { first: Int, second: Int }
+
+// The write at this position in its queue.
+pub data BadWrite { at: Int, fault: Fault }
+
+pub table Fault    | phrase: Str {
+  not_a_data_shard | "isn't to a data shard"
+  sizes_differ     | "has old and new bytes that differ in size"
+  negative_offset  | "has a negative offset"
+  past_the_end     | "reaches past the end of the parity"
+}
 
 Problem is Shown {
   fn text(self) -> Text {
@@ -30,6 +41,7 @@ Problem is Shown {
       :no_spare_parity => "there's no spare parity to check against"
       :bad_sector_size(size) => "a sector has 1 or more bytes, and not {size}"
       :bad_run(at) => "unreadable run {at} is empty, or reaches outside the stripe"
+      :bad_write(write) => "write {write.at} {write.fault.phrase}"
     }
   }
 }
