@@ -137,9 +137,15 @@ export fn Plan.update(layout: Layout, shard: Int, parts: [Span]) -> Plan fails P
 
   if not (0 <= shard < layout.data_shards) { fail :not_a_data_shard(shard) }
   buffers.check(parts, 2 + layout.parity_shards)
+  updating(layout, shard, buffers.common_size(parts, List.filled_by(parts.size, at => Size(at))))
+}
+
+// Plans an update of `size` bytes, whose buffers are in the order that `Plan.update` takes them.
+pub fn updating(layout: Layout, shard: Size, size: Size) -> Plan {
+  proved require shard < layout.data_shards
+
   sources: List<Size> = [0, 1]
   targets = List.filled_by(layout.parity_shards, i => Size(2 + i))
-  size = buffers.common_size(parts, sources + targets)
 
   // Adding the old bytes' share a second time takes it out.
   weights = interpolation.weights_of_source(layout.data_numbers(), shard, layout.parity_numbers())

@@ -3,4 +3,5 @@
 
 import ./corruption
 import ./plan
+import ./queue
 import ./repair
