@@ -104,6 +104,57 @@ func (c *Code) Update(shard int, before, after []byte, parity [][]byte) error {
 	})
 }
 
+// A Write changes part of one data shard.
+type Write struct {
+	// Offset counts from the start of the parity buffers that are passed with the write.
+	Shard, Offset int
+	// Before is the old bytes as read from disk, and After is the new bytes.
+	Before, After []byte
+}
+
+// UpdateQueue brings parity up to date for a queue of writes, oldest first. It takes the same part of
+// every parity shard, or all of it, and changes only the parity at the offsets that the writes cover.
+// If any write is refused, none is applied.
+//
+// Writes may cover the same bytes of a shard, though they can't share memory. The parity is then
+// that of the newest write's bytes, and only the oldest write's Before is read there.
+//
+// In an error, writes are numbered from 0. Buffers are numbered as each write's Before and After in
+// turn, and then the parity.
+func (c *Code) UpdateQueue(writes []Write, parity [][]byte) error {
+	heap := newHeap()
+	defer heap.free()
+	var result C.shards_StretchUpdateListListOrProblem
+	err := heap.call(func() status {
+		return C.shards_try_plan_queue(heap.c, &c.layout, writeSlice(writes), spansOf(parity), &result)
+	})
+	if err != nil {
+		return err
+	}
+	if result.kind == C.shards_StretchUpdateListListOrProblem_failed {
+		return refusal(heap, unsafe.Pointer(&result.anon0))
+	}
+
+	lists := (*C.shards_StretchUpdateListList)(unsafe.Pointer(&result.anon0))
+	parts := make([][]byte, 2+len(parity))
+	for _, list := range unsafe.Slice(lists.data, lists.size) {
+		steps := unsafe.Slice(list.data, list.size)
+		for i := range steps {
+			start, end, update := int(steps[i].start), int(steps[i].end), &steps[i].value
+			oldest, newest := writes[update.deciders.oldest], writes[update.deciders.newest]
+			parts[0] = oldest.Before[start-oldest.Offset : end-oldest.Offset]
+			parts[1] = newest.After[start-newest.Offset : end-newest.Offset]
+			for t, buffer := range parity {
+				parts[2+t] = buffer[start:end]
+			}
+			if err := run(heap, &update.plan, parts, 0, update.plan.size); err != nil {
+				return err
+			}
+		}
+	}
+	return nil
+}
+
 // Verify checks the shards that aren't missing against each other, and returns nil if they agree.
 // It writes nothing, and the missing shards' buffers may be nil.
 //
@@ -315,10 +366,14 @@ func (h heap) call(try func() status) error {
 // stack, and Go moves nothing else.
 func addressOf(buffer []byte) uint64 { return uint64(uintptr(unsafe.Pointer(dataOf(buffer)))) }
 
+func spanOf(buffer []byte) C.shards_Span {
+	return C.shards_Span{address: C.uint64_t(addressOf(buffer)), size: C.int64_t(len(buffer))}
+}
+
 func spansOf(buffers [][]byte) C.shards_SpanSlice {
 	spans := make([]C.shards_Span, len(buffers))
 	for i, buffer := range buffers {
-		spans[i] = C.shards_Span{address: C.uint64_t(addressOf(buffer)), size: C.int64_t(len(buffer))}
+		spans[i] = spanOf(buffer)
 	}
 	return C.shards_SpanSlice{data: unsafe.SliceData(spans), size: C.size_t(len(spans))}
 }
@@ -362,6 +417,17 @@ func runSlice(runs []Run) C.shards_RunSlice {
 		list[i] = C.shards_Run{shard: C.int64_t(run.Shard), first: C.int64_t(run.First), count: C.int64_t(run.Count)}
 	}
 	return C.shards_RunSlice{data: unsafe.SliceData(list), size: C.size_t(len(list))}
+}
+
+func writeSlice(writes []Write) C.shards_WriteSlice {
+	list := make([]C.shards_Write, len(writes))
+	for i, write := range writes {
+		list[i] = C.shards_Write{
+			shard: C.int64_t(write.Shard), offset: C.int64_t(write.Offset),
+			before: spanOf(write.Before), after: spanOf(write.After),
+		}
+	}
+	return C.shards_WriteSlice{data: unsafe.SliceData(list), size: C.size_t(len(list))}
 }
 
 func u64Slice(values []uint64) C.shards_U64Slice {
