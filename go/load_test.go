@@ -33,6 +33,7 @@ func roundTrip(t *testing.T, code *Code, data, parity, size int) {
 	after := make([]byte, size)
 	must(t, code.Update(0, stripe[0], after, stripe[data:]))
 	stripe[0] = after
+	wantFlushed(t, code, stripe, data, randomWrites(rand.New(rand.NewPCG(1, 2)), stripe[:data], 20, 4096))
 
 	want := clone(stripe[:parity])
 	spoil(stripe[:parity]...)
@@ -96,5 +97,28 @@ func Benchmark(b *testing.B) {
 			return err
 		})
 		measure("Update", 1, func() error { return code.Update(0, stripe[0], stripe[1], stripe[shape.data:]) })
+	}
+}
+
+// Each queue of 4 KiB writes is timed as one call, and as a call to Update for each write.
+func BenchmarkQueue(b *testing.B) {
+	for _, shape := range []struct{ data, parity, count, step int }{
+		{10, 4, 1, 0}, {10, 4, 64, 4 << 10}, {10, 4, 64, 1 << 20}, {10, 4, 64, 100}, {10, 4, 10_000, 4 << 10},
+		{250, 4, 64, 4 << 10}, {200, 56, 64, 4 << 10},
+	} {
+		code := newCode(b, shape.data, shape.parity)
+		stripe := randomStripe(shape.data, shape.parity, shape.count*shape.step+4096)
+		must(b, code.Encode(stripe))
+		writes, parity := spacedWrites(stripe[:shape.data], shape.count, shape.step), stripe[shape.data:]
+		measure := func(name string, job func() error) {
+			b.Run(fmt.Sprintf("%s/%d+%d/%d/every%d", name, shape.data, shape.parity, shape.count, shape.step), func(b *testing.B) {
+				for b.Loop() {
+					must(b, job())
+				}
+			})
+		}
+
+		measure("Together", func() error { return code.UpdateQueue(writes, parity) })
+		measure("Separately", func() error { return updateEach(code, writes, parity) })
 	}
 }

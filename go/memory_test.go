@@ -46,6 +46,8 @@ func everyOutcome(t *testing.T) []trial {
 		{"Rebuild refused", ErrTooManyLosses, func() error { return code.Rebuild(stripe, firstShards(7), costs) }},
 		{"Update", nil, func() error { return code.Update(0, stripe[0], same, stripe[4:]) }},
 		{"Update refused", ErrInvalidArgument, func() error { return code.Update(0, stripe[0], nil, stripe[4:]) }},
+		{"UpdateQueue", nil, func() error { return code.UpdateQueue(twoWrites(), clone(stripe[4:])) }},
+		{"UpdateQueue refused", ErrInvalidArgument, func() error { return code.UpdateQueue([]Write{{Shard: 4}}, stripe[4:]) }},
 		{"Verify", nil, func() error { return code.Verify(stripe, nil) }},
 		{"Verify one bad", ErrInconsistent, func() error { return code.Verify(oneBad, nil) }},
 		{"Verify two bad", ErrInconsistent, func() error { return code.Verify(twoBad, nil) }},
@@ -104,6 +106,9 @@ func TestRunningOutOfMemoryChangesNoByte(t *testing.T) {
 		"Encode":  code.Encode,
 		"Rebuild": func(stripe [][]byte) error { return code.Rebuild(stripe, firstShards(6), costs) },
 		"Update":  func(stripe [][]byte) error { return code.Update(0, stripe[0], stripe[1], stripe[4:]) },
+		"UpdateQueue": func(stripe [][]byte) error {
+			return code.UpdateQueue(append(twoWrites(), Write{0, 0, stripe[0], stripe[1]}), stripe[4:])
+		},
 	} {
 		t.Run(name, func(t *testing.T) {
 			before := randomStripe(4, 6, size)

@@ -57,6 +57,26 @@ func TestEveryBitOfARepairsNumbersCounts(t *testing.T) {
 	}
 }
 
+func TestEveryBitOfAWritesNumbersCounts(t *testing.T) {
+	p := smallStripe(t)
+	refused := func(message string, write Write) {
+		t.Helper()
+		wantRefused(t, p.stripe, ErrInvalidArgument, message, func() error {
+			return p.code.UpdateQueue([]Write{write}, p.stripe[3:])
+		})
+	}
+	for _, number := range append(falseZeros, math.MaxInt) {
+		refused("write 0 isn't to a data shard", write(number, 0, "ab", "AB"))
+		if number < 0 {
+			refused("write 0 has a negative offset", write(0, number, "ab", "AB"))
+		} else {
+			refused("write 0 reaches past the end of the parity", write(0, number, "ab", "AB"))
+		}
+	}
+
+	must(t, newCode(t, 3, 0).UpdateQueue([]Write{write(0, math.MaxInt, "ab", "AB")}, nil))
+}
+
 func TestAHugeLayoutIsRefused(t *testing.T) {
 	for _, number := range falseZeros {
 		for _, layout := range [][2]int{{number + 3, 2}, {3, number + 2}} {

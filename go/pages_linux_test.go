@@ -4,6 +4,7 @@ package shards
 // comparing bytes can't: a stray read, or a write of the same value. Either ends the run with a fault.
 
 import (
+	"bytes"
 	"errors"
 	"os"
 	"slices"
@@ -92,6 +93,7 @@ func TestARefusedCallTouchesNothing(t *testing.T) {
 		code.Encode(stripe),
 		code.Rebuild(stripe, []int{0}, costs),
 		code.Update(0, stripe[0], stripe[1], stripe[3:]),
+		code.UpdateQueue([]Write{{0, 0, stripe[0], stripe[1]}}, stripe[3:]),
 		code.Verify(stripe, nil),
 	} {
 		if !errors.Is(err, ErrOverlap) {
@@ -131,6 +133,37 @@ func TestARepairTouchesOnlyWhatItShould(t *testing.T) {
 
 	p.stripe, p.missing, p.unreadable = protectedStripe(t, p.stripe, firstShards(10), nil), nil, nil
 	p.wantMended(t)
+}
+
+// The parity is 8 GiB. None of it can be touched while the last write is at fault, and after that only
+// the pages that the writes cover. The writes' own bytes can only be read.
+func TestAQueueTouchesOnlyWhatItShould(t *testing.T) {
+	const size = 8 << 30
+	page, code := os.Getpagesize(), newCode(t, 1, 2)
+	parity := [][]byte{reserve(t, size, noAccess), reserve(t, size, noAccess)}
+	filled := func(value byte, pages int) []byte {
+		return protected(t, bytes.Repeat([]byte{value}, pages*page), readOnly)
+	}
+	writes := []Write{
+		{0, size - page, filled(0, 1), filled(1, 1)},
+		{0, page, filled(0, 2), filled(2, 2)},
+		{0, 4 * page, filled(0, 1), filled(3, 1)},
+		{0, 2 * page, filled(0, 1), filled(4, 1)},
+		{0, 6 * page, nil, nil},
+	}
+	if err := code.UpdateQueue(append(writes, Write{Shard: 1}), parity); !errors.Is(err, ErrInvalidArgument) {
+		t.Fatalf("got %v", err)
+	}
+
+	var covered, want [][]byte
+	for offset, value := range map[int]byte{size - page: 1, page: 2, 4 * page: 3, 2 * page: 4} {
+		for _, part := range partOf(parity, offset, offset+page) {
+			must(t, syscall.Mprotect(part, readWrite))
+			covered, want = append(covered, part), append(want, filled(value, 1)) // Parity copies a lone data shard.
+		}
+	}
+	must(t, code.UpdateQueue(writes, parity))
+	wantEqual(t, covered, want)
 }
 
 func TestEveryBitOfAnAddressAndASizeCounts(t *testing.T) {

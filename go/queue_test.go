@@ -1,6 +1,7 @@
 package shards
 
 import (
+	"bytes"
 	"fmt"
 	"math/rand/v2"
 	"testing"
@@ -30,8 +31,12 @@ func bytesOf(writes []Write) (buffers [][]byte) {
 
 // updateEach makes a call to Update for each write.
 func updateEach(code *Code, writes []Write, parity [][]byte) error {
-	for _, w := range writes {
-		if err := code.Update(w.Shard, w.Before, w.After, partOf(parity, w.Offset, w.Offset+len(w.After))); err != nil {
+	parts := make([][]byte, len(parity))
+	for _, write := range writes {
+		for t, buffer := range parity {
+			parts[t] = buffer[write.Offset:][:len(write.After)]
+		}
+		if err := code.Update(write.Shard, write.Before, write.After, parts); err != nil {
 			return err
 		}
 	}
@@ -44,7 +49,7 @@ func spacedWrites(data [][]byte, count, step int) []Write {
 	writes := make([]Write, count)
 	for i := range writes {
 		shard, offset := i%len(data), i*step
-		writes[i] = Write{shard, offset, data[shard][offset : offset+4096], make([]byte, 4096)}
+		writes[i] = Write{shard, offset, bytes.Clone(data[shard][offset:][:4096]), make([]byte, 4096)}
 		source.Read(writes[i].After)
 	}
 	return writes
