@@ -58,6 +58,9 @@ pub fn check(buffers: [Span], needed: Size) fails Problem {
 // The same as `check`, but it may name a different pair. It sorts, since a call that isn't limited
 // to a stripe's worth of buffers has too many pairs to try.
 pub fn check_many(buffers: [Span], needed: Size) fails Problem {
+  claim succeeds == (buffers.size == needed and are_apart(buffers))
+  claim if fails Problem(problem) { have_problem(buffers, needed, problem) }
+
   if buffers.size != needed {
     fail :wrong_buffer_count(Count { given: buffers.size, needed })
   }
@@ -66,7 +69,16 @@ pub fn check_many(buffers: [Span], needed: Size) fails Problem {
     .filled_by(buffers.size, at => Size(at))
     .filter(at => buffers[at].size > 0)
     .sorted_by(at => buffers[at].address)
+  prove order.all_distinct(at => at)
+  prove every at in 0..buffers.size { order.has(at) == (buffers[at].size > 0) }
   for i in 1..order.size {
+    // Each buffer so far ends before the later ones start.
+    invariant every k in 0..i {
+      every j in 0..k {
+        buffers[order[j]].address + buffers[order[j]].size <= buffers[order[k]].address
+      }
+    }
+
     (lower, higher) = (order[i - 1], order[i])
     if starts_in(buffers[higher], buffers[lower]) {
       fail :overlap(Pair { first: min(lower, higher), second: max(lower, higher) })

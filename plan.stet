@@ -6,7 +6,7 @@ import ./interpolation
 import ./kernel { Mode, outputs_per_pass }
 import ./layout { Layout, positions }
 import ./problem { Problem }
-import ./proofs/lagrange { is_row }
+import ./proofs/lagrange { is_row, weight_of }
 import ./survivors
 
 // About how many bytes of the sources stay in a core's cache from one pass to the next.
@@ -44,6 +44,21 @@ pub spec fn Plan.interpolates(self, known: [u8]) -> Bool {
     and (every j, number in known { @sources[j] == number })
     and @rows.size == @targets.size
     and every t, at in @targets { at < 256 and is_row(@rows[t], known, u8(at)) }
+}
+
+// The plan adds the change in one data shard to each parity shard. Its buffers are the old bytes,
+// the new bytes and then the parity.
+pub spec fn Plan.updates(self, layout: Layout, shard: Int) -> Bool {
+  @mode is :add
+    and @sources == [0, 1]
+    and @targets == range_list(2, 2 + layout.parity_shards)
+    and @tile_size > 0
+    and @rows.size == layout.parity_shards
+    and 0 <= shard < layout.data_shards
+    and every t, row in @rows {
+      weight = weight_of(layout.data_numbers(), u8(shard), u8(layout.data_shards + t))
+      row == [weight, weight]
+    }
 }
 
 // Plans to compute the parity shards from the data shards. There's a buffer for each shard.
@@ -143,6 +158,7 @@ export fn Plan.update(layout: Layout, shard: Int, parts: [Span]) -> Plan fails P
 // Plans an update of `size` bytes, whose buffers are in the order that `Plan.update` takes them.
 pub fn updating(layout: Layout, shard: Size, size: Size) -> Plan {
   proved require shard < layout.data_shards
+  claim result.size == size and result.updates(layout, shard)
 
   sources: List<Size> = [0, 1]
   targets = List.filled_by(layout.parity_shards, i => Size(2 + i))

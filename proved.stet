@@ -14,10 +14,12 @@ import ./proofs/lagrange {
   one_term_changes, passes_through, recovers, sum_is_value, sum_of_two, through, weighted_sum,
 }
 import ./proofs/polynomials { value_at }
+import ./queue { Update, is_planned, plan_queue }
 import ./repair { Damaged, Mending, fills_in, kept_shards_agree, plan_repair, present_are_not_lost }
 import ./sectors { Grid, Run, present_in, rows_cover_the_bytes }
-import ./stretches { each_is_found, lookup }
+import ./stretches { Stretch, each_found_is_listed, each_is_found, lookup }
 import ./survivors
+import ./writes { Deciders, Write, decide }
 
 // The byte that running a plan writes to its target t, as `run_writes_the_plan` proves.
 pub spec fn written(job: Plan, column: [u8], t: Int) -> u8 {
@@ -200,9 +202,29 @@ pub proof fn update_equals_encoding(
       == written(encoding, column.with_item_at(shard, byte), t)
   }
 
-  if Plan.encode(layout, encoded) returns encoding
-      and Plan.update(layout, shard, updated) returns updating
-      and is_encoded(encoding, column) {
+  if Plan.update(layout, shard, updated) returns updating {
+    updating_equals_encoding(layout, encoded, updating, column, shard, byte, t)
+  }
+}
+
+proof fn updating_equals_encoding(
+  layout: Layout,
+  encoded: [Span],
+  updating: Plan,
+  column: [u8],
+  shard: Int,
+  byte: u8,
+  t: Int,
+) {
+  require column.size == layout.total(),
+    updating.updates(layout, shard),
+    0 <= t < layout.parity_shards
+  claim if Plan.encode(layout, encoded) returns encoding and is_encoded(encoding, column) {
+    written(updating, [column[shard], byte] + column[layout.data_shards..], t)
+      == written(encoding, column.with_item_at(shard, byte), t)
+  }
+
+  if Plan.encode(layout, encoded) returns encoding and is_encoded(encoding, column) {
     values = column[..layout.data_shards]
     parts = [column[shard], byte] + column[layout.data_shards..]
     weight = encoding.rows[t][shard]
@@ -216,6 +238,233 @@ pub proof fn update_equals_encoding(
     sum_of_two(weight, column[shard], byte)
     one_term_changes(encoding.rows[t], values, shard, byte)
   }
+}
+
+// A queue as the caller holds it, with each write's old and new bytes.
+pub spec data Queued { writes: [Write], befores: [[u8]], afters: [[u8]] }
+
+// The byte at this offset of the parity, among write i's old bytes or its new ones.
+spec fn Queued.byte(self, contents: [[u8]], i: Int, at: Int) -> u8 {
+  if 0 <= i < @writes.size and i < contents.size {
+    byte_at(contents[i], at - @writes[i].offset)
+  } else {
+    0
+  }
+}
+
+// A data shard's byte, once the first `count` writes have been put on disk in order.
+pub spec fn Queued.written(self, count: Int, shard: Int, at: Int, original: u8) -> u8 {
+  decreases count
+
+  if not (0 < count <= @writes.size) { return original }
+  if @writes[count - 1].covers(shard, at) { return @byte(@afters, count - 1, at) }
+  @written(count - 1, shard, at, original)
+}
+
+// Each write's old byte is the one on disk. If an earlier write covers it too, it may be anything.
+pub spec fn Queued.was_read_from(self, column: [u8], at: Int) -> Bool {
+  every i, write in @writes {
+    if write.covers(write.shard, at)
+        and every j in 0..i { not @writes[j].covers(write.shard, at) } {
+      @byte(@befores, i, at) == byte_at(column, write.shard)
+    }
+  }
+}
+
+// The parity's bytes, once these shards' updates have been run. No two of a shard's share an
+// offset.
+pub spec fn Queued.updated(self, lists: [List<Stretch<Update>>], at: Int, parity: [u8]) -> [u8] {
+  claim result.size == parity.size
+
+  last = lists.last() else return parity
+  so_far = @updated(lists[..lists.size - 1], at, parity)
+  update = lookup(last, at) else return so_far
+  parts = [@byte(@befores, update.deciders.oldest, at), @byte(@afters, update.deciders.newest, at)]
+    + so_far
+  range_list(0, parity.size).map(t => written(update.plan, parts, t))
+}
+
+// The column once each data shard that has a list has been written, and its updates have been run.
+pub spec fn Queued.flushed(
+  self,
+  layout: Layout,
+  lists: [List<Stretch<Update>>],
+  at: Int,
+  column: [u8],
+) -> [u8] {
+  range_list(0, layout.data_shards).map(shard => {
+    if shard < lists.size {
+      @written(@writes.size, shard, at, byte_at(column, shard))
+    } else {
+      byte_at(column, shard)
+    }
+  }) + @updated(lists, at, column[min(layout.data_shards, column.size)..])
+}
+
+// If the parity was right before a queue, its updates give the bytes that encoding would once all
+// its writes are on disk, however they overlap.
+pub proof fn queue_equals_encoding(
+  layout: Layout,
+  encoded: [Span],
+  queued: Queued,
+  parity: [Span],
+  column: [u8],
+  at: Size,
+) {
+  require column.size == layout.total(), parity.size > 0, at < parity[0].size
+  require queued.writes.size <= Size.max_items(), queued.was_read_from(column, at)
+  claim if Plan.encode(layout, encoded) returns encoding
+      and plan_queue(layout, queued.writes, parity) returns lists
+      and is_encoded(encoding, column) {
+    is_encoded(encoding, queued.flushed(layout, lists, at, column))
+  }
+
+  if Plan.encode(layout, encoded) returns encoding
+      and plan_queue(layout, queued.writes, parity) returns lists
+      and is_encoded(encoding, column) {
+    each_shard_keeps_it_encoded(layout, encoded, queued, lists, parity[0].size, column, at)
+  }
+}
+
+proof fn each_shard_keeps_it_encoded(
+  layout: Layout,
+  encoded: [Span],
+  queued: Queued,
+  lists: [List<Stretch<Update>>],
+  size: Size,
+  column: [u8],
+  at: Size,
+) {
+  require column.size == layout.total(), lists.size <= layout.data_shards, at < size
+  require queued.was_read_from(column, at)
+  require every shard, list in lists { is_planned(list, layout, queued.writes, shard, size) }
+  claim if Plan.encode(layout, encoded) returns encoding and is_encoded(encoding, column) {
+    is_encoded(encoding, queued.flushed(layout, lists, at, column))
+  }
+
+  if lists.size == 0 {
+    prove queued.flushed(layout, lists, at, column) == column
+  } else {
+    shard = lists.size - 1
+    each_shard_keeps_it_encoded(layout, encoded, queued, lists[..shard], size, column, at)
+    before = queued.flushed(layout, lists[..shard], at, column)
+    after = queued.flushed(layout, lists, at, column)
+    update_is_found(lists[shard], layout, queued.writes, shard, size, at)
+    if lookup(lists[shard], at) is some(update) {
+      newest_wins(queued, queued.writes.size, shard, at, column[shard], some(update.deciders))
+      byte = queued.byte(queued.afters, update.deciders.newest, at)
+      prove queued.byte(queued.befores, update.deciders.oldest, at) == before[shard]
+      prove after[..layout.data_shards] == before[..layout.data_shards].with_item_at(shard, byte)
+      prove before[layout.data_shards..]
+        == queued.updated(lists[..shard], at, column[layout.data_shards..])
+      prove every t in 0..layout.parity_shards {
+        after[layout.data_shards + t]
+          == written(update.plan, [before[shard], byte] + before[layout.data_shards..], t)
+      }
+
+      update_keeps_it_encoded(layout, encoded, update.plan, shard, byte, before, after)
+    } else {
+      newest_wins(queued, queued.writes.size, shard, at, column[shard], none)
+      prove after == before
+    }
+  }
+}
+
+proof fn update_is_found(
+  list: [Stretch<Update>],
+  layout: Layout,
+  writes: [Write],
+  shard: Int,
+  size: Size,
+  at: Size,
+) {
+  require is_planned(list, layout, writes, shard, size), at < size
+  claim match lookup(list, at) {
+    none => decide(none, writes, shard, at)
+    some(it) => decide(some(it.deciders), writes, shard, at) and it.plan.updates(layout, shard)
+  }
+
+  each_is_found(list, size)
+  each_found_is_listed(list)
+}
+
+proof fn newest_wins(
+  queued: Queued,
+  count: Int,
+  shard: Int,
+  at: Int,
+  original: u8,
+  deciders: Deciders?,
+) {
+  require decide(deciders, queued.writes, shard, at), 0 <= count <= queued.writes.size
+  require if deciders is some(it) { it.newest < count }
+  claim queued.written(count, shard, at, original)
+    == if deciders is some(it) { queued.byte(queued.afters, it.newest, at) } else { original }
+
+  if count > 0 and not queued.writes[count - 1].covers(shard, at) {
+    newest_wins(queued, count - 1, shard, at, original, deciders)
+  }
+}
+
+proof fn update_keeps_it_encoded(
+  layout: Layout,
+  encoded: [Span],
+  job: Plan,
+  shard: Int,
+  byte: u8,
+  before: [u8],
+  after: [u8],
+) {
+  require job.updates(layout, shard), before.size == layout.total(), after.size == layout.total()
+  require after[..layout.data_shards] == before[..layout.data_shards].with_item_at(shard, byte)
+  require every t in 0..layout.parity_shards {
+    after[layout.data_shards + t]
+      == written(job, [before[shard], byte] + before[layout.data_shards..], t)
+  }
+
+  claim if Plan.encode(layout, encoded) returns encoding and is_encoded(encoding, before) {
+    is_encoded(encoding, after)
+  }
+
+  if Plan.encode(layout, encoded) returns encoding and is_encoded(encoding, before) {
+    prove picked(after, encoding.sources)
+      == picked(before.with_item_at(shard, byte), encoding.sources)
+    prove every t in 0..layout.parity_shards {
+      written(encoding, after, t) == after[layout.data_shards + t]
+    } by {
+      updating_equals_encoding(layout, encoded, job, before, shard, byte, t)
+    }
+  }
+}
+
+// A byte of the parity is written just when a write covers its offset. An update is run on parts of
+// its own size, where `run_writes_the_plan` applies, and its targets are the parity's parts alone.
+pub proof fn queue_writes_only_what_it_covers(
+  layout: Layout,
+  writes: [Write],
+  parity: [Span],
+  at: Int,
+) {
+  require parity.size > 0
+  claim if plan_queue(layout, writes, parity) returns lists {
+    (any list in lists {
+      any step in list { step.start <= at < step.end }
+    }) == any write in writes { write.offset <= at < write.offset + write.after.size }
+  }
+
+  if plan_queue(layout, writes, parity) returns lists {
+    prove every write in writes {
+      if write.covers(write.shard, at) {
+        any step in lists[write.shard] { step.start <= at < step.end }
+      }
+    }
+  }
+}
+
+pub proof fn update_fits_its_parts(layout: Layout, job: Plan, shard: Int, parts: [Span]) {
+  require job.updates(layout, shard), parts.size == 2 + layout.parity_shards
+  require every part in parts { part.size == job.size }
+  claim job.fits(parts)
 }
 
 // `original` is a stripe as it was encoded, and the shards that are present still have its size.

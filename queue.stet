@@ -2,21 +2,63 @@
 // allocated, before anything is written. The Go package then runs each plan on its own part of the
 // parity.
 
-import ./buffers { Span }
+import ./buffers { Span, are_apart, have_one_size }
 import ./layout { Layout }
 import ./plan { Plan }
 import ./problem { Problem }
-import ./stretches { Stretch }
-import ./writes { Deciders, Write }
+import ./stretches { Stretch, are_ordered, each_found_is_listed, each_is_found }
+import ./writes { Deciders, Write, decide }
 
 // The update for a stretch of one shard. Its buffers are that stretch of the oldest write's old
 // bytes, of the newest write's new bytes, and then of each parity buffer.
 pub data Update { deciders: Deciders, plan: Plan }
 
+// The list has one update for each byte of this shard that a write covers, and none for any other.
+pub spec fn is_planned(
+  list: [Stretch<Update>],
+  layout: Layout,
+  queue: [Write],
+  shard: Int,
+  size: Int,
+) -> Bool {
+  are_ordered(list, size)
+    and (every step in list { is_right(step, layout, queue, shard) })
+    and every at in 0..size {
+      decide(none, queue, shard, at) or any step in list { step.start <= at < step.end }
+    }
+}
+
+// Both deciders cover the whole stretch, so the Go package can cut its part from each.
+spec fn is_right(step: Stretch<Update>, layout: Layout, queue: [Write], shard: Int) -> Bool {
+  step.value.plan.updates(layout, shard)
+    and step.value.plan.size == step.end - step.start
+    and every at in step.start..step.end { decide(some(step.value.deciders), queue, shard, at) }
+}
+
 // Returns the updates for each data shard. The queue has its oldest write first. In a refusal, the
 // buffers are numbered as each write's old and new bytes in turn, and then the parity.
 export fn plan_queue(layout: Layout, queue: [Write], parity: [Span]) -> List<List<Stretch<Update>>>
     fails Problem {
+  spec parity_size = if parity.first() is some(first) { first.size } else { 0 }
+
+  claim succeeds
+    == (parity.size == layout.parity_shards
+      and are_apart(buffers_of(queue, parity))
+      and have_one_size(parity)
+      and every write in queue { write.is_valid(layout, parity_size) })
+  claim if fails Problem(problem) {
+    buffers.have_problem(buffers_of(queue, parity), 2 * queue.size + layout.parity_shards, problem)
+      or writes.has_problem(layout, parity_size, queue, problem)
+  }
+
+  claim if succeeds {
+    result.size == layout.data_shards
+      and every shard, list in result { is_planned(list, layout, queue, shard, parity_size) }
+  }
+
+  claim never panics
+  claim terminates
+
   spans = buffers_of(queue, parity)
   buffers.check_many(spans, 2 * queue.size + layout.parity_shards)
   size = buffers.common_size(spans, List.filled_by(parity.size, i => Size(2 * queue.size + i)))
@@ -27,20 +69,33 @@ export fn plan_queue(layout: Layout, queue: [Write], parity: [Span]) -> List<Lis
 }
 
 fn buffers_of(queue: [Write], parity: [Span]) -> List<Span> {
-  List.filled_by(2 * queue.size, i => if i % 2 == 0 {
-    queue[i / 2].before
-  } else {
-    queue[i / 2].after
-  }) + parity
+  claim result.size == 2 * queue.size + parity.size
+  claim every i, write in queue {
+    result[2 * i] == write.before and result[2 * i + 1] == write.after
+  }
+
+  claim every i, span in parity { result[2 * queue.size + i] == span }
+
+  var spans = List<Span>()
+  for write in queue { spans.extend([write.before, write.after]) }
+  spans + parity
 }
 
 fn updates(layout: Layout, queue: [Write], shard: Size, size: Size) -> List<Stretch<Update>> {
-  writes.deciders(queue, shard, size).map(stretch => {
-    job = plan.updating(layout, shard, stretch.end - stretch.start)
-    Stretch {
-      start: stretch.start,
-      end: stretch.end,
-      value: Update { deciders: stretch.value, plan: job },
-    }
+  proved require shard < layout.data_shards, layout.parity_shards > 0
+  proved require every write in queue { write.is_valid(layout, size) }
+  claim is_planned(result, layout, queue, shard, size)
+  claim never panics
+  claim terminates
+
+  decided = writes.deciders(queue, shard, size)
+  proof each_is_found(decided, size)
+  proof each_found_is_listed(decided)
+  list = decided.map(it => {
+    job = plan.updating(layout, shard, it.end - it.start)
+    Stretch { start: it.start, end: it.end, value: Update { deciders: it.value, plan: job } }
   })
+
+  prove every i, it in decided { list[i].start == it.start and list[i].end == it.end }
+  list
 }

@@ -93,3 +93,12 @@ pub proof fn each_is_found<T: Owned + Equal + Copy>(list: [Stretch<T>], limit: I
 
   if list.size > 0 { each_is_found(list[..list.size - 1], limit) }
 }
+
+// A value that's found comes from a stretch that has the position.
+pub proof fn each_found_is_listed<T: Owned + Equal + Copy>(list: [Stretch<T>]) {
+  claim every at: Int {
+    lookup(list, at) is none or any stretch in list { stretch.start <= at < stretch.end }
+  }
+
+  if list.size > 0 { each_found_is_listed(list[..list.size - 1]) }
+}
