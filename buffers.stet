@@ -70,7 +70,6 @@ pub fn check_many(buffers: [Span], needed: Size) fails Problem {
     .filter(at => buffers[at].size > 0)
     .sorted_by(at => buffers[at].address)
   prove order.all_distinct(at => at)
-  prove every at in 0..buffers.size { order.has(at) == (buffers[at].size > 0) }
   for i in 1..order.size {
     // Each buffer so far ends before the later ones start.
     invariant every k in 0..i {

@@ -17,7 +17,7 @@ import ./proofs/polynomials { value_at }
 import ./queue { Update, is_planned, plan_queue }
 import ./repair { Damaged, Mending, fills_in, kept_shards_agree, plan_repair, present_are_not_lost }
 import ./sectors { Grid, Run, present_in, rows_cover_the_bytes }
-import ./stretches { Stretch, each_found_is_listed, each_is_found, lookup }
+import ./stretches { Stretch, each_is_found, lookup }
 import ./survivors
 import ./writes { Deciders, Write, decide }
 
@@ -342,9 +342,7 @@ proof fn each_shard_keeps_it_encoded(
     is_encoded(encoding, queued.flushed(layout, lists, at, column))
   }
 
-  if lists.size == 0 {
-    prove queued.flushed(layout, lists, at, column) == column
-  } else {
+  if lists.size > 0 {
     shard = lists.size - 1
     each_shard_keeps_it_encoded(layout, encoded, queued, lists[..shard], size, column, at)
     before = queued.flushed(layout, lists[..shard], at, column)
@@ -354,7 +352,6 @@ proof fn each_shard_keeps_it_encoded(
       newest_wins(queued, queued.writes.size, shard, at, column[shard], some(update.deciders))
       byte = queued.byte(queued.afters, update.deciders.newest, at)
       prove queued.byte(queued.befores, update.deciders.oldest, at) == before[shard]
-      prove after[..layout.data_shards] == before[..layout.data_shards].with_item_at(shard, byte)
       prove before[layout.data_shards..]
         == queued.updated(lists[..shard], at, column[layout.data_shards..])
       prove every t in 0..layout.parity_shards {
@@ -364,6 +361,7 @@ proof fn each_shard_keeps_it_encoded(
 
       update_keeps_it_encoded(layout, encoded, update.plan, shard, byte, before, after)
     } else {
+      // No write covers this byte of the shard, so neither it nor the parity changes.
       newest_wins(queued, queued.writes.size, shard, at, column[shard], none)
       prove after == before
     }
@@ -383,9 +381,6 @@ proof fn update_is_found(
     none => decide(none, writes, shard, at)
     some(it) => decide(some(it.deciders), writes, shard, at) and it.plan.updates(layout, shard)
   }
-
-  each_is_found(list, size)
-  each_found_is_listed(list)
 }
 
 proof fn newest_wins(

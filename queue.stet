@@ -91,11 +91,8 @@ fn updates(layout: Layout, queue: [Write], shard: Size, size: Size) -> List<Stre
   decided = writes.deciders(queue, shard, size)
   proof each_is_found(decided, size)
   proof each_found_is_listed(decided)
-  list = decided.map(it => {
+  decided.map(it => {
     job = plan.updating(layout, shard, it.end - it.start)
     Stretch { start: it.start, end: it.end, value: Update { deciders: it.value, plan: job } }
   })
-
-  prove every i, it in decided { list[i].start == it.start and list[i].end == it.end }
-  list
 }
