@@ -52,3 +52,51 @@ I also saw the two gaps that the owner has already accepted. A rebuild whose cos
 - README.md said that a repair's report has every corrupt sector and no other. That's proved of the
   sectors that are *judged* corrupt, which in 1 and 5 above aren't the damaged ones.
 - README.md left out that the proof of `Update` needs the true old bytes, as in 2 above.
+
+## 2027-01-07, at cd96900: one slow case, and no wrong answer
+
+### What I tried
+I looked where the review above didn't, with the README's release build and a Go module that isn't
+committed. All of these gave the right answers.
+
+- The code for processors without AVX2, forced on in a scratch copy, under the package's tests and mine.
+- Debug, hardened, static, PIE and `-asan` builds, and a path with a space in it.
+- Goroutines that update and repair neighbouring bytes of the same buffers at once, under the profiler.
+- Up to 400,000 runs and 200,000 writes, in ten orders such as reversed, clustered and mostly tied. I
+  checked the whole report, the parity, and that one shared byte is found among a queue's buffers.
+- A real limit on memory: `Repair` gave `ErrInternal`, changed nothing, and worked afterward. No memory
+  was kept after a repair of a million rows, or after calls from 60,000 short-lived threads.
+
+### Bug: a repair of a wide stripe can take minutes where seconds would do
+**Input.** Encode a 200+20 stripe of 8 MiB shards. Its data is random, except that each 512-byte sector
+begins with `PAGE`, as records with a header do. Fill shards 0 to 3 with zeros, as four blank disks
+would read, and call `Repair(stripe, 512, nil, nil)`.
+
+**The right answer** is a refusal, with disagreement in every row, in a few seconds. It takes 3 s when
+the blank shards are 1 to 4, which is the same amount of damage.
+
+**What it did.** It gave that refusal after 99 s. Four shards of `ff` in a stripe of zeros are slow too.
+The answer is right, and narrow stripes aren't hurt, so this matters only if the daemon uses wide ones.
+
+| Stripe | Shard | Sector | `Verify`, intact | `Repair`, 1 to 4 blank | `Repair`, 0 to 3 blank |
+|-|-|-|-|-|-|
+| 128+128 | 8 MiB | 512 | 3.6 s | 2.8 s | **208 s** |
+| 200+20 | 8 MiB | 512 | 0.9 s | 3.0 s | **99 s** |
+| 252+4 | 16 MiB | 4096 | 0.5 s | 0.9 s | **29 s** |
+| 60+4 | 8 MiB | 4096 | 0.06 s | 0.07 s | 0.4 s |
+| 10+4 | 64 MiB | 4096 | 0.08 s | 0.09 s | 0.1 s |
+
+### For the owner to decide
+1. **After a crash in mid-flush, a repair with a disk down can spoil data that nobody wrote to.** Take a
+   5+3 stripe with the data `abcd`, `efgh`, `ijkl`, `mnop` and `qrst`. Queue (4, 0, `qrst`, `QRST`), and
+   let it reach only shards 4 and 5. With shard 0 missing, `Verify` blames the healthy shard 1. `Repair`
+   succeeds with 2 spares, and gives `ABCD` and `EFGH` for shards 0 and 1. `Verify` then passes.
+   It depends on which disks are involved, and not on the bytes, so a large write is no safer. In 10+4,
+   with two other data disks missing and a 4 KiB write that reached its shard and the first one to three
+   parity shards, 49 of the 1,080 cases were fooled. No torn write fooled 10+4 with fewer disks missing.
+   README.md's table allows this, but its text warns only of small damage, and of a write that reached
+   no parity. Does the daemon replay a journal before it repairs?
+2. **A read error in a mapped buffer ends the whole daemon.** Map a shard from a file, cut the file
+   short, and call `Verify`. The process dies of SIGBUS, even with `debug.SetPanicOnFault` and `recover`,
+   which do catch the same read in Go. That's so of any call into C, but README.md doesn't mention it.
+   Does the daemon pass buffers that are mapped from its disks?
