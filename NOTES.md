@@ -1,12 +1,7 @@
 # Notes
 
 ## Open questions about the spec
-- **What should a queue do when two writes cover the same byte of one shard?** The ticket says that
-  each write changes the parity as `Update` does, and also that its old bytes are as read from disk.
-  But then both have the same old byte, and two updates leave parity that matches neither write, so
-  a later rebuild gives wrong bytes. We keep rule 3: that byte is updated once, from the oldest
-  write's old byte to the newest write's new one. So the daemon has to put such writes on disk in
-  the queue's order. The alternative is to refuse the queue.
+None.
 
 ## Rules that must always hold
 1. If I lose no more shards than I have parity shards, I get them all back, byte for byte.
