@@ -5,6 +5,10 @@
 // once, as long as none writes a buffer that another is using.
 //
 // A call that returns an error other than ErrInternal has changed no buffer.
+//
+// Some harm can't be seen from a call's arguments, so the caller has to prevent it, as README.md explains:
+//
+//   - After a crash, finish or undo the interrupted writes before you verify, rebuild or repair.
 package shards
 
 // All use of C stays in this file. Several of the header's types are also macros, and cgo calls

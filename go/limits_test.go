@@ -1,0 +1,89 @@
+package shards
+
+// These tests show the limits that README.md warns of. In each, the library can't tell from its
+// arguments that anything is amiss, so it's the daemon's rule that prevents the harm.
+
+import (
+	"bytes"
+	"testing"
+)
+
+func shardsOf(texts ...string) (buffers [][]byte) {
+	for _, text := range texts {
+		buffers = append(buffers, []byte(text))
+	}
+	return buffers
+}
+
+// crash writes the start of a data shard, but the write reaches only the first few parity shards. It
+// returns the stripe as the whole write would have left it.
+func (p *patient) crash(t *testing.T, data, shard int, after []byte, reached int) (finished [][]byte) {
+	finished = clone(p.stripe)
+	must(t, p.code.Update(shard, finished[shard][:len(after)], after, partOf(finished[data:], 0, len(after))))
+	copy(finished[shard], after)
+	copy(p.stripe[:data+reached], clone(finished))
+	return finished
+}
+
+func TestAnInterruptedWriteFoolsARepair(t *testing.T) {
+	p := encoded(t, append(shardsOf("abcd", "efgh", "ijkl", "mnop", "qrst"), blank(3, 4)...), 5, 4)
+	finished := p.crash(t, 5, 4, []byte("QRST"), 1)
+	p.wantUnmendable(t, BadRows{0, 1, ErrInconsistent})
+
+	p.lose([]int{0})
+	wantRefused(t, p.stripe, ErrInconsistent, "shard 1 is corrupt", func() error { return p.code.Verify(p.stripe, p.missing) })
+	p.original = append(shardsOf("ABCD", "EFGH"), clone(p.stripe[2:])...)
+	p.wantMended(t, lost(0, 0, 1, 2), corrupt(1, 0, 1, 2))
+	must(t, p.code.Verify(p.stripe, nil))
+
+	// The daemon finishes the write first.
+	p.stripe, p.original = finished, clone(finished)
+	p.lose([]int{0})
+	p.wantMended(t, lost(0, 0, 1, 2))
+	wantEqual(t, p.stripe[:2], shardsOf("abcd", "efgh"))
+}
+
+func TestHowOftenAnInterruptedWriteFoolsARepair(t *testing.T) {
+	tried, fooled := 0, 0
+	for written := range 10 {
+		others := without(firstShards(10), written)
+		for i, first := range others {
+			for _, second := range others[:i] {
+				for reached := 1; reached < 4; reached++ {
+					p := encoded(t, randomStripe(10, 4, 4096), 10, 4096)
+					finished := p.crash(t, 10, written, make([]byte, 4096), reached)
+					p.lose([]int{first, second})
+					tried++
+					if _, err := p.repair(); err == nil && !bytes.Equal(p.stripe[first], finished[first]) {
+						fooled++
+					}
+				}
+			}
+		}
+	}
+	if tried != 1080 || fooled != 49 {
+		t.Fatalf("%d of %d were fooled, which isn't what README.md says", fooled, tried)
+	}
+}
+
+func TestARepairUndoesAWriteThatReachedNoParity(t *testing.T) {
+	p := largeStripe(t)
+	p.crash(t, 10, 3, []byte("new"), 0)
+	p.wantMended(t, corrupt(3, 0, 1, 4))
+}
+
+func TestAnInterruptedWriteSpoilsARebuild(t *testing.T) {
+	p := smallStripe(t)
+	p.crash(t, 3, 0, []byte("AB"), 0)
+	must(t, p.code.Rebuild(p.stripe, []int{1}, make([]uint64, 5)))
+	wantEqual(t, p.stripe[1:2], shardsOf("KLmnopqrst"))
+}
+
+// So a daemon can't finish a write just by updating again.
+func TestUpdatingTwiceTakesAWriteOutOfTheParity(t *testing.T) {
+	p := smallStripe(t)
+	for range 2 {
+		must(t, updateEach(p.code, []Write{write(0, 0, "ab", "AB")}, p.stripe[3:]))
+	}
+	wantEqual(t, p.stripe, p.original)
+}
