@@ -5,6 +5,8 @@ package shards
 
 import (
 	"bytes"
+	"errors"
+	"slices"
 	"testing"
 )
 
@@ -86,4 +88,60 @@ func TestUpdatingTwiceTakesAWriteOutOfTheParity(t *testing.T) {
 		must(t, updateEach(p.code, []Write{write(0, 0, "ab", "AB")}, p.stripe[3:]))
 	}
 	wantEqual(t, p.stripe, p.original)
+}
+
+func (p *patient) swap(a, b int) { p.stripe[a], p.stripe[b] = p.stripe[b], p.stripe[a] }
+
+// wantBlamed checks that a repair rewrites just this shard, as corrupt, and that all then agree.
+func (p *patient) wantBlamed(t *testing.T, shard, rows int) {
+	t.Helper()
+	before := clone(p.stripe)
+	if report, err := p.repair(); err != nil || !slices.Equal(report, []RebuiltRun{corrupt(shard, 0, rows, 2)}) {
+		t.Fatalf("got %v and %v, want shard %d rewritten", report, err, shard)
+	}
+	before[shard] = p.stripe[shard]
+	wantEqual(t, p.stripe, before)
+	must(t, p.code.Verify(p.stripe, nil))
+}
+
+func TestSwappedDisksGetAHealthyShardRewritten(t *testing.T) {
+	p := smallStripe(t)
+	p.swap(0, 1)
+	wantRefused(t, p.stripe, ErrInconsistent, "shard 4 is corrupt", func() error { return p.code.Verify(p.stripe, nil) })
+	p.wantBlamed(t, 4, 3)
+
+	p = encoded(t, append(p.original[:3], blank(3, 10)...), 3, 4)
+	p.swap(0, 1)
+	p.wantUnmendable(t, BadRows{0, 3, ErrInconsistent})
+}
+
+func TestEverySwapFoolsAStripeOfFiveAndTwo(t *testing.T) {
+	for a := range 7 {
+		for b := range a {
+			p := encoded(t, randomStripe(5, 2, 4*4096), 5, 4096)
+			p.swap(a, b)
+			var blamed *CorruptError
+			if err := p.code.Verify(p.stripe, nil); !errors.As(err, &blamed) || blamed.Shard == a || blamed.Shard == b {
+				t.Fatalf("swapping %d and %d: got %v", a, b, err)
+			}
+			p.wantBlamed(t, blamed.Shard, 4)
+		}
+	}
+}
+
+func TestASwapCanPassWithOneSpare(t *testing.T) {
+	p := encoded(t, randomStripe(3, 1, 4096), 3, 4096)
+	p.swap(0, 1)
+	p.original = clone(p.stripe)
+	must(t, p.code.Verify(p.stripe, nil))
+	p.wantMended(t)
+}
+
+func TestASwapSpoilsARebuild(t *testing.T) {
+	p := smallStripe(t)
+	p.swap(0, 4)
+	must(t, p.code.Rebuild(p.stripe, []int{1}, make([]uint64, 5)))
+	if bytes.Equal(p.stripe[1], p.original[1]) {
+		t.Fatal("the shard was rebuilt rightly, which isn't what README.md says")
+	}
 }

@@ -9,6 +9,7 @@
 // Some harm can't be seen from a call's arguments, so the caller has to prevent it, as README.md explains:
 //
 //   - After a crash, finish or undo the interrupted writes before you verify, rebuild or repair.
+//   - Check each disk's identity, since a shard is known only by its place in the list.
 package shards
 
 // All use of C stays in this file. Several of the header's types are also macros, and cgo calls
@@ -197,7 +198,8 @@ type Run struct{ Shard, First, Count int }
 // A RebuiltRun is a run of sectors that Repair wrote, and that the caller should write back.
 type RebuiltRun struct {
 	Run
-	// Corrupt says that the sectors were read, and found to be wrong. Otherwise they were lost.
+	// Corrupt says that the sectors were read, and found to be wrong. Otherwise they were lost. If a
+	// corrupt sector is in doubt, so are the lost ones in its row.
 	Corrupt bool
 	// Spares is the number of parity shards less the lost sectors, in each of the run's rows. With
 	// none, nothing was checked. README.md says how far to trust the others.
