@@ -145,3 +145,44 @@ func TestASwapSpoilsARebuild(t *testing.T) {
 		t.Fatal("the shard was rebuilt rightly, which isn't what README.md says")
 	}
 }
+
+// eachWayToUpdate runs a test with Update, and again with UpdateQueue, on a new small stripe. The
+// function that it's given writes the start of shard 0, and is a separate call each time.
+func eachWayToUpdate(t *testing.T, test func(t *testing.T, p *patient, put func(before, after string))) {
+	for name, update := range map[string]func(*Code, []Write, [][]byte) error{
+		"Update": updateEach, "UpdateQueue": (*Code).UpdateQueue,
+	} {
+		t.Run(name, func(t *testing.T) {
+			p := smallStripe(t)
+			test(t, p, func(before, after string) {
+				must(t, update(p.code, []Write{write(0, 0, before, after)}, p.stripe[3:]))
+				copy(p.stripe[0], after)
+			})
+		})
+	}
+}
+
+func TestRottenOldBytesSpoilANewWrite(t *testing.T) {
+	for _, c := range []struct {
+		before, want string
+		report       []RebuiltRun
+	}{{"Xb", "xBcdefghij", []RebuiltRun{corrupt(0, 0, 1, 2)}}, {"ab", "ABcdefghij", nil}} {
+		eachWayToUpdate(t, func(t *testing.T, p *patient, put func(before, after string)) {
+			put(c.before, "AB")
+			p.original = append(shardsOf(c.want), clone(p.stripe[1:])...)
+			p.wantMended(t, c.report...)
+		})
+	}
+}
+
+func TestASecondUpdateStartsFromTheFirstOnesBytes(t *testing.T) {
+	for before, want := range map[string]string{"AB": "klmnopqrst", "ab": "KLmnopqrst"} {
+		eachWayToUpdate(t, func(t *testing.T, p *patient, put func(before, after string)) {
+			put("ab", "AB")
+			put(before, "XY")
+			spoil(p.stripe[1])
+			must(t, p.code.Rebuild(p.stripe, []int{1}, make([]uint64, 5)))
+			wantEqual(t, p.stripe[1:2], shardsOf(want))
+		})
+	}
+}

@@ -10,6 +10,7 @@
 //
 //   - After a crash, finish or undo the interrupted writes before you verify, rebuild or repair.
 //   - Check each disk's identity, since a shard is known only by its place in the list.
+//   - Check the old bytes before an update, since they must be those that the parity was computed from.
 package shards
 
 // All use of C stays in this file. Several of the header's types are also macros, and cgo calls
@@ -102,6 +103,9 @@ func (c *Code) Rebuild(shards [][]byte, missing []int, costs []uint64) error {
 // Update brings parity up to date after a write to part of one data shard, without reading the
 // other data shards. It takes that part's bytes before and after the write, and the same part of
 // every parity shard, and changes only the parity. In an error, the buffers are numbered in that order.
+//
+// The old bytes must be those that the parity was computed from, or the parity goes wrong with no
+// error. So a second update of the same bytes takes the first one's new bytes as its old ones.
 func (c *Code) Update(shard int, before, after []byte, parity [][]byte) error {
 	parts := append([][]byte{before, after}, parity...)
 	return planAndRun(parts, func(heap heap, spans C.shards_SpanSlice, plan *C.shards_PlanOrProblem) status {
@@ -113,7 +117,7 @@ func (c *Code) Update(shard int, before, after []byte, parity [][]byte) error {
 type Write struct {
 	// Offset counts from the start of the parity buffers that are passed with the write.
 	Shard, Offset int
-	// Before is the old bytes as read from disk, and After is the new bytes.
+	// Before is the old bytes, which must be those that the parity was computed from. After is the new.
 	Before, After []byte
 }
 
