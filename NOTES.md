@@ -22,6 +22,10 @@ None.
 11. The parity format never changes. Shard `i` is the value at `i` of the polynomial through the data
     shards, in GF(256) modulo 0x11d.
 
+The rules about bytes take it that the daemon keeps its own four, which README.md gives: it settles
+interrupted writes after a crash, checks each disk's identity, checks an update's old bytes, and passes
+no mapping of a disk that may fail.
+
 ## Other rules that a user would notice
 - Of two survivors that cost the same, the lower number is chosen, so data comes before parity.
 - A shard that's listed as missing twice counts once. If nothing is missing, nothing is chosen.
@@ -42,4 +46,4 @@ None.
   never reported as damage.
 - If the library runs out of memory or meets a bug, the call returns `ErrInternal` and the daemon
   goes on. Running out of memory changes none of my bytes. A bug may leave the call's targets partly
-  written.
+  written. A read error in a mapped buffer is neither, and ends the process.

@@ -7,6 +7,8 @@ import (
 	"bytes"
 	"errors"
 	"os"
+	"os/exec"
+	"runtime/debug"
 	"slices"
 	"syscall"
 	"testing"
@@ -220,4 +222,30 @@ func TestShardsOfOver4GiB(t *testing.T) {
 	if err != nil || !slices.Equal(report, []RebuiltRun{lost(1, last, 1, 0)}) || stripe[1][last] != 7 {
 		t.Fatal(report, err)
 	}
+}
+
+// This is a limit that README.md warns of. The test runs itself again, as the process that dies.
+func TestAReadErrorInAMappedShardEndsTheProcess(t *testing.T) {
+	path := os.Getenv("SHARDS_MAPPED_FILE")
+	if path == "" {
+		child := exec.Command(os.Args[0], "-test.run=^"+t.Name()+"$")
+		child.Env = append(os.Environ(), "SHARDS_MAPPED_FILE="+t.TempDir()+"/shard", "GOTRACEBACK=single")
+		output, err := child.CombinedOutput()
+		if err == nil || !bytes.HasPrefix(output, []byte("SIGBUS")) {
+			t.Fatalf("got %v, after printing %s", err, output)
+		}
+		return
+	}
+
+	p := largeStripe(t)
+	must(t, os.WriteFile(path, p.stripe[0], 0o600))
+	file, err := os.Open(path)
+	must(t, err)
+	p.stripe[0], err = syscall.Mmap(int(file.Fd()), 0, len(p.stripe[0]), readOnly, syscall.MAP_SHARED)
+	must(t, err)
+	must(t, os.Truncate(path, 0))
+
+	debug.SetPanicOnFault(true)
+	defer func() { _ = recover() }()
+	t.Log(p.code.Verify(p.stripe, nil))
 }

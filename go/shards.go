@@ -11,6 +11,7 @@
 //   - After a crash, finish or undo the interrupted writes before you verify, rebuild or repair.
 //   - Check each disk's identity, since a shard is known only by its place in the list.
 //   - Check the old bytes before an update, since they must be those that the parity was computed from.
+//   - Read a disk that may fail into your own memory. A read error in a mapping of it ends the process.
 package shards
 
 // All use of C stays in this file. Several of the header's types are also macros, and cgo calls
