@@ -21,6 +21,8 @@ None.
 10. After a repair succeeds, all the shards agree.
 11. The parity format never changes. Shard `i` is the value at `i` of the polynomial through the data
     shards, in GF(256) modulo 0x11d.
+12. Whichever shards are damaged, and whatever they hold, refusing a repair takes at most a few times as
+    long as mending a corrupt sector in each of the same rows.
 
 The rules about bytes take it that the daemon keeps its own four, which README.md gives: it settles
 interrupted writes after a crash, checks each disk's identity, checks an update's old bytes, and passes

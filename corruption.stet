@@ -132,6 +132,9 @@ pub fn blame(
   proved require are_readable(shards, present, end), start <= offset < end
   proved require not agree_in(layout, column_at(shards, offset), present)
   claim is_verdict(layout, shards, present, start, end, result)
+
+  // A search is the costly part, and a refusal may make no more of them than naming a shard needs.
+  claim find_mismatch.calls.size <= 1
   claim never panics
   claim terminates
 
@@ -211,6 +214,7 @@ pub fn first_mismatch(
     start <= at < end and not agree_in(layout, column_at(shards, at), numbers)
   }
 
+  claim find_mismatch.calls.size <= 1
   claim never panics
   claim terminates
 
