@@ -116,7 +116,7 @@ export fn verify(layout: Layout, shards: [[u8]], addresses: [u64], missing: [Int
   if present.size == layout.data_shards { fail :no_spare_parity }
   size = buffers.common_size(spans, positions(present))
 
-  offset = find_mismatch(layout, shards, present, 0, size) else return :consistent
+  offset = first_mismatch(layout, shards, present, 0, size) else return :consistent
   blame(layout, shards, present, 0, size, offset)
 }
 
@@ -134,7 +134,7 @@ pub fn blame(
   claim is_verdict(layout, shards, present, start, end, result)
 
   // A search is the costly part, and a refusal may make no more of them than naming a shard needs.
-  claim find_mismatch.calls.size <= 1
+  claim first_mismatch.calls.size <= 1
   claim never panics
   claim terminates
 
@@ -153,8 +153,8 @@ pub fn blame(
     proof one_is_left_out(present, suspect)
 
     // If both sums are 0, they clear nobody, but the byte that's known to be wrong still does.
-    if find_mismatch(layout, shards, others, offset, offset + 1) is not none { continue }
-    if find_mismatch(layout, shards, others, start, end) is none { return :corrupt(suspect) }
+    if first_mismatch(layout, shards, others, offset, offset + 1) is not none { continue }
+    if first_mismatch(layout, shards, others, start, end) is none { return :corrupt(suspect) }
   }
 
   :inconsistent
@@ -198,7 +198,8 @@ pub fn spans_of(shards: [[u8]], addresses: [u64]) -> List<Span> {
   List.filled_by(shards.size, i => Span { address: addresses[i], size: shards[i].size })
 }
 
-// Returns the first offset in start..end at which the shards with these numbers disagree.
+// Returns the first offset in start..end at which the shards with these numbers disagree. It works
+// out the spare ones from the first `data_shards` of them, and compares.
 pub fn first_mismatch(
   layout: Layout,
   shards: [[u8]],
@@ -214,35 +215,8 @@ pub fn first_mismatch(
     start <= at < end and not agree_in(layout, column_at(shards, at), numbers)
   }
 
-  claim find_mismatch.calls.size <= 1
   claim never panics
   claim terminates
-
-  var at = try find_mismatch(layout, shards, numbers, start, end)
-
-  // The tiles before this one agree, but a later spare may differ earlier in it.
-  from = max(start, at - tile_size)
-  while find_mismatch(layout, shards, numbers, from, at) is some(earlier) { at = earlier }
-  at
-}
-
-// Returns an offset in start..end at which the shards with these numbers disagree, if there is one.
-// It works out the spare ones from the first `data_shards` of them, and compares.
-fn find_mismatch(layout: Layout, shards: [[u8]], numbers: [u8], start: Size, end: Size) -> Size? {
-  proved require numbers.size >= layout.data_shards,
-    are_readable(shards, numbers, end),
-    start <= end
-  claim if result is some(at) {
-    start <= at < end and not agree_in(layout, column_at(shards, at), numbers)
-  }
-
-  claim if result is some(at) { agree(layout, shards, numbers, start, at - tile_size) }
-
-  claim if result is none {
-    every at in start..end { agree_in(layout, column_at(shards, at), numbers) }
-  }
-
-  claim never panics
 
   (basis, spares) = (numbers[..layout.data_shards], numbers[layout.data_shards..])
   sources = basis.map(number => shards[number])
@@ -253,10 +227,15 @@ fn find_mismatch(layout: Layout, shards: [[u8]], numbers: [u8], start: Size, end
     invariant every tile in expected { tile.size == min(tile_size, end - start) }
     invariant spares_match(shards, basis, spares, spares.size, start, at)
 
-    size = min(tile_size, end - at)
+    // Each mismatch cuts the tile short, so the later spares are only compared before it.
+    whole = min(tile_size, end - at)
+    var size = whole
     for first in 0..spares.size by outputs_per_pass {
       invariant every tile in expected { tile.size == min(tile_size, end - start) }
-      invariant spares_match(shards, basis, spares, first, at, at + size)
+      invariant 0 <= size <= whole and spares_match(shards, basis, spares, first, at, at + size)
+      invariant size == whole or not agree_in(layout, column_at(shards, at + size), numbers)
+
+      if size == 0 { return at }
 
       // allow(slow-guard): it checks the size of each source once for a tile.
       kernel.combine(
@@ -270,8 +249,11 @@ fn find_mismatch(layout: Layout, shards: [[u8]], numbers: [u8], start: Size, end
         edit expected[3][..size],
       )
 
+      spec combined = size
       for i, spare in spares[first..].first_items(outputs_per_pass) {
+        invariant 0 <= size <= combined
         invariant spares_match(shards, basis, spares, first + i, at, at + size)
+        invariant size == whole or not agree_in(layout, column_at(shards, at + size), numbers)
 
         // The kernel has written the bytes that this spare should have.
         prove every k in 0..size {
@@ -285,10 +267,11 @@ fn find_mismatch(layout: Layout, shards: [[u8]], numbers: [u8], start: Size, end
           sum_predicts(shards, basis, sources, spare, rows[first + i], k)
         }
 
-        difference = first_difference(expected[i][..size], shards[spare][at..at + size])
-        if difference is some(position) { return at + position }
+        size = first_difference(expected[i][..size], shards[spare][at..at + size]) else size
       }
     }
+
+    if size < whole { return at + size }
   }
 
   none
@@ -297,12 +280,8 @@ fn find_mismatch(layout: Layout, shards: [[u8]], numbers: [u8], start: Size, end
 fn first_difference(a: [u8], b: [u8]) -> Size? {
   require a.size == b.size
   claim if result is some(at) { at < a.size and a[at] != b[at] } else { a == b }
+  claim every at in 0..(result else a.size) { a[at] == b[at] }
 
-  // Nearly every tile matches, and comparing it whole is much faster than the loop.
-  if a == b { return none }
-  for at, byte in a {
-    if byte != b[at] { return at }
-  }
-
-  none
+  // Nearly every tile matches, and comparing it whole is the fastest way to see that.
+  if a == b { none } else { a.common_prefix(b).size }
 }

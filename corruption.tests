@@ -43,12 +43,19 @@ test "a second corrupt shard in another tile is noticed" {
   expect verdict(2, stripe, []) == :inconsistent
 }
 
-// The first spare is compared first, so the mismatch that's found isn't the earliest.
+// The first spare is compared first, so the mismatch that's met first isn't the earliest.
 test "a second corrupt shard before the first mismatch found is noticed" {
   var stripe = random_stripe(7, 4, 6, 101)
   stripe[4][100] ^= 1
   stripe[5][5] ^= 1
   expect verdict(4, stripe, []) == :inconsistent
+}
+
+test "the first mismatch is found when each spare goes wrong earlier than the last" {
+  var stripe = random_stripe(9, 2, 11, 100)
+  for spare in 2..11 { stripe[spare][100 - 9 * spare] ^= 1 }
+  layout = Layout.new(2, 9)
+  expect first_mismatch(layout, stripe.map(shard => shard[..]), layout.numbers(), 0, 100) == 10
 }
 
 test "with three spares, two corrupt shards never pass for one" {

@@ -97,6 +97,9 @@ fn judge_next(
   proved require first < limit <= grid.row_count(), are_readable(shards, present, grid.size)
   claim first < result.0 <= limit
   claim every row in first..result.0 { is_judged(layout, shards, grid, present, row, result.1) }
+
+  // One search finds the first row that disagrees, and at most one more tries a suspect.
+  claim corruption.first_mismatch.calls.size <= 2
   claim never panics
   claim terminates
 
