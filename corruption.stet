@@ -5,7 +5,7 @@ part proofs/corruption_steps
 import ./buffers { Span, are_apart }
 import ./field
 import ./interpolation
-import ./kernel { byte_at, column_at, outputs_per_pass }
+import ./kernel { block_size, byte_at, column_at, outputs_per_pass }
 import ./layout { Layout, positions }
 import ./problem { Problem }
 import ./proofs/field_laws { distributes, swaps, times }
@@ -15,7 +15,8 @@ import ./proofs/lagrange {
 import ./proofs/polynomials { add_multiple, points_decide, regroups, value_at, values_add }
 import ./survivors
 
-// How many bytes of each spare shard are worked out at a time. The scratch space stays in cache.
+// The most bytes of each spare shard that are worked out at a time. The scratch space stays in
+// cache.
 const tile_size = 4096
 
 pub type Verdict =
@@ -200,12 +201,16 @@ pub fn spans_of(shards: [[u8]], addresses: [u64]) -> List<Span> {
 
 // Returns the first offset in start..end at which the shards with these numbers disagree. It works
 // out the spare ones from the first `data_shards` of them, and compares.
+//
+// Work past the mismatch is wasted. So it begins with about `first_size` bytes, and after that
+// looks no further ahead than it has already come.
 pub fn first_mismatch(
   layout: Layout,
   shards: [[u8]],
   numbers: [u8],
   start: Size,
   end: Size,
+  first_size: Int = tile_size,
 ) -> Size? {
   proved require numbers.size >= layout.data_shards,
     are_readable(shards, numbers, end),
@@ -223,12 +228,17 @@ pub fn first_mismatch(
   rows = interpolation.weights(basis, spares)
   var expected = List.filled(outputs_per_pass, List.filled(min(tile_size, end - start), u8(0)))
 
-  for at in start..end by tile_size {
+  var at = start
+  while at < end {
     invariant every tile in expected { tile.size == min(tile_size, end - start) }
-    invariant spares_match(shards, basis, spares, spares.size, start, at)
+    invariant start <= at <= end and spares_match(shards, basis, spares, spares.size, start, at)
+    decreases end - at
+
+    // A tile ends where one of the kernel's blocks does, so that the next is aligned.
+    ahead = max(first_size, at - start).clamp(block_size, tile_size)
+    whole = min(ahead - (at + ahead) % block_size, end - at)
 
     // Each mismatch cuts the tile short, so the later spares are only compared before it.
-    whole = min(tile_size, end - at)
     var size = whole
     for first in 0..spares.size by outputs_per_pass {
       invariant every tile in expected { tile.size == min(tile_size, end - start) }
@@ -272,6 +282,7 @@ pub fn first_mismatch(
     }
 
     if size < whole { return at + size }
+    at += whole
   }
 
   none

@@ -58,6 +58,19 @@ test "the first mismatch is found when each spare goes wrong earlier than the la
   expect first_mismatch(layout, stripe.map(shard => shard[..]), layout.numbers(), 0, 100) == 10
 }
 
+test "a mismatch is found at any offset, however the search is cut into tiles" {
+  layout = Layout.new(1, 1)
+  (start, first_size) = (each(0, 1, 64), each(1, 100, 512, Int.max_value()))
+  var stripe = List.filled(2, List.filled(2 * tile_size + 200, u8(7)))
+  size = stripe[0].size
+  for at in 0..size {
+    stripe[1][at] ^= 1
+    found = first_mismatch(layout, stripe.map(shard => shard[..]), [0, 1], start, size, first_size)
+    expect found == if at < start { none } else { some(at) }
+    stripe[1][at] ^= 1
+  }
+}
+
 test "with three spares, two corrupt shards never pass for one" {
   var stripe = random_stripe(5, 3, 6, 1)
   stripe[0][0] ^= 1

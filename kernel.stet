@@ -9,7 +9,7 @@ import ./proofs/lagrange { weighted_sum }
 // One pass over the sources writes this many outputs. More wouldn't fit in AVX2's registers.
 export const outputs_per_pass = 4
 
-const block_size = 64
+pub const block_size = 64
 
 // Buffers for disks start on a page, so their blocks compete for the same few places in the cache.
 // A wide stripe is therefore read this many sources at a time.

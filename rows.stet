@@ -105,8 +105,8 @@ fn judge_next(
 
   if present.size < layout.data_shards { return (limit, none) }
 
-  start = grid.offset_of(first)
-  offset = corruption.first_mismatch(layout, shards, present, start, grid.offset_of(limit))
+  (start, end) = (grid.offset_of(first), grid.offset_of(limit))
+  offset = corruption.first_mismatch(layout, shards, present, start, end, grid.sector_size)
     else return (limit, some(:consistent))
 
   if grid.row_of(offset) > first { return (grid.row_of(offset), some(:consistent)) }
