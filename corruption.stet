@@ -121,7 +121,7 @@ export fn verify(layout: Layout, shards: [[u8]], addresses: [u64], missing: [Int
   blame(layout, shards, present, 0, size, offset)
 }
 
-// Gives the verdict on the bytes in start..end, where the shards are known to disagree at `offset`.
+// Gives the verdict on the bytes in start..end, where the shards first disagree at `offset`.
 pub fn blame(
   layout: Layout,
   shards: [[u8]],
@@ -131,6 +131,7 @@ pub fn blame(
   offset: Size,
 ) -> Verdict {
   proved require are_readable(shards, present, end), start <= offset < end
+  proved require agree(layout, shards, present, start, offset)
   proved require not agree_in(layout, column_at(shards, offset), present)
   claim is_verdict(layout, shards, present, start, end, result)
 
@@ -142,22 +143,34 @@ pub fn blame(
   // With one spare, leaving out any shard at all makes the rest agree.
   if present.size < layout.data_shards + 2 { return :inconsistent }
 
+  // The syndromes leave at most one suspect. One wrong byte never makes the first of them 0.
   (plain, scaled) = syndromes(shards, present, offset)
-  for i, suspect in present {
-    invariant every cleared in present[..i] {
-      not agree(layout, shards, all_but(present, cleared), start, end)
+  spec column = column_at(shards, offset)
+  prove every number in present {
+    if agree_in(layout, column, all_but(present, number)) {
+      plain != 0 and times(number, plain) == scaled
     }
-
-    proof syndromes_name_the_culprit(layout, column_at(shards, offset), present, suspect)
-    if field.multiply(suspect, plain) != scaled { continue }
-    others = present.filter(number => number != suspect)
-    proof one_is_left_out(present, suspect)
-
-    // If both sums are 0, they clear nobody, but the byte that's known to be wrong still does.
-    if first_mismatch(layout, shards, others, offset, offset + 1) is not none { continue }
-    if first_mismatch(layout, shards, others, start, end) is none { return :corrupt(suspect) }
+  } by {
+    syndromes_name_the_culprit(layout, column, present, number)
+    one_wrong_byte_shows(layout, column, present, number)
   }
 
+  if plain == 0 { return :inconsistent }
+  suspect =
+    present.first_where(number => field.multiply(number, plain) == scaled) else return :inconsistent
+  prove every number in present { number == suspect or times(number, plain) != scaled } by {
+    distributes(number, suspect, plain)
+  }
+
+  others = present.filter(number => number != suspect)
+  proof one_is_left_out(present, suspect)
+
+  // All the shards agree before `offset`, so the others do too.
+  prove every at in start..offset { agree_in(layout, column_at(shards, at), others) } by {
+    the_rest_agree(layout, column_at(shards, at), present, suspect)
+  }
+
+  if first_mismatch(layout, shards, others, offset, end) is none { return :corrupt(suspect) }
   :inconsistent
 }
 

@@ -173,6 +173,47 @@ proof fn syndromes_name_the_culprit(layout: Layout, column: [u8], numbers: [u8],
   }
 }
 
+// Say that all but the culprit lie on p. If there's no syndrome, all the shards lie on the
+// polynomial through all but the last, which the others make the same as p.
+proof fn one_wrong_byte_shows(layout: Layout, column: [u8], numbers: [u8], culprit: u8) {
+  require numbers.size > layout.data_shards, numbers.all_distinct(number => number)
+  claim if agree_in(layout, column, all_but(numbers, culprit))
+      and syndrome(numbers, bytes_of(column, numbers)) == 0 {
+    agree_in(layout, column, numbers)
+  }
+
+  others = all_but(numbers, culprit)
+  if agree_in(layout, column, others) and syndrome(numbers, bytes_of(column, numbers)) == 0 {
+    last = numbers.size - 1
+    basis = numbers[..last]
+    (p, q) = (polynomial_of(layout, column, others), through(basis, bytes_of(column, basis)))
+    one_is_left_out(numbers, culprit)
+    agreeing_shards_lie_on_it(layout, column, others)
+    basis_is_predicted(column, basis)
+    prove bytes_of(column, numbers)[..last] == bytes_of(column, basis)
+    sum_is_value(basis, bytes_of(column, basis), numbers[last], row_of(basis, numbers[last]))
+    prove every number in numbers { byte_at(column, number) == value_at(q, number) }
+    points_decide(p, q, others, culprit)
+    agrees_if_right(layout, column, numbers, p)
+  }
+}
+
+// Shards that agree still do when a spare one is left out.
+proof fn the_rest_agree(layout: Layout, column: [u8], numbers: [u8], left_out: u8) {
+  require numbers.size > layout.data_shards, numbers.all_distinct(number => number)
+  require agree_in(layout, column, numbers)
+  claim agree_in(layout, column, all_but(numbers, left_out))
+
+  one_is_left_out(numbers, left_out)
+  agreeing_shards_lie_on_it(layout, column, numbers)
+  agrees_if_right(
+    layout,
+    column,
+    all_but(numbers, left_out),
+    polynomial_of(layout, column, numbers),
+  )
+}
+
 proof fn changes_sides(a: u8, b: u8, c: u8, d: u8) {
   claim (a ^ b == c ^ d) == (a ^ c == b ^ d) by bits
 }
