@@ -256,6 +256,8 @@ pub fn first_mismatch(
     for first in 0..spares.size by outputs_per_pass {
       invariant every tile in expected { tile.size == min(tile_size, end - start) }
       invariant 0 <= size <= whole and spares_match(shards, basis, spares, first, at, at + size)
+
+      // If the tile has been cut short, it ends at a mismatch.
       invariant size == whole or not agree_in(layout, column_at(shards, at + size), numbers)
 
       if size == 0 { return at }
