@@ -137,6 +137,19 @@ func TestARepairTouchesOnlyWhatItShould(t *testing.T) {
 	p.wantMended(t)
 }
 
+// Shard 0's first sector ends a page that can't be written, and its second begins one that can.
+func TestARepairMendsTheWritablePartOfAShard(t *testing.T) {
+	page := os.Getpagesize()
+	p := encoded(t, randomStripe(3, 2, 200), 3, 100)
+	pages := reserve(t, 2*page, readWrite)
+	copy(pages[page-100:], p.stripe[0])
+	p.stripe[0] = pages[page-100 : page+100]
+	must(t, syscall.Mprotect(pages[:page], readOnly))
+
+	p.lose(nil, Run{0, 1, 1})
+	p.wantMended(t, lost(0, 1, 1, 1))
+}
+
 // The parity is 8 GiB. None of it can be touched while the last write is at fault, and after that only
 // the pages that the writes cover. The writes' own bytes can only be read.
 func TestAQueueTouchesOnlyWhatItShould(t *testing.T) {
@@ -220,6 +233,18 @@ func TestShardsOfOver4GiB(t *testing.T) {
 	stripe[1][last] = 0
 	report, err := code.Repair(stripe, 1, nil, []Run{{1, last, 1}})
 	if err != nil || !slices.Equal(report, []RebuiltRun{lost(1, last, 1, 0)}) || stripe[1][last] != 7 {
+		t.Fatal(report, err)
+	}
+}
+
+// Neither shard can be written, so the refusal changes no byte.
+func TestARefusalNamesARowPast32Bits(t *testing.T) {
+	const last = 1 << 32
+	stripe := [][]byte{reserve(t, last+1, readOnly), reserve(t, last+1, readOnly)}
+	report, err := newCode(t, 1, 1).Repair(stripe, 1, []int{0}, []Run{{1, last, 1}})
+	var refused *UnmendableError
+	if report != nil || !errors.As(err, &refused) || !slices.Equal(refused.Rows, []BadRows{{last, 1, ErrTooManyLosses}}) ||
+		err.Error() != "shards: can't repair: too many losses in row 4294967296" {
 		t.Fatal(report, err)
 	}
 }

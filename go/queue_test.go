@@ -143,6 +143,15 @@ func TestQueueRefusals(t *testing.T) {
 	refused(ErrOverlap, "buffers 1 and 3 overlap", writes, parity...)
 }
 
+func TestAQueueWithNoParityBuffersIsStillChecked(t *testing.T) {
+	refused := func(code *Code, message string, writes ...Write) {
+		t.Helper()
+		wantRefused(t, bytesOf(writes), ErrInvalidArgument, message, func() error { return code.UpdateQueue(writes, nil) })
+	}
+	refused(newCode(t, 3, 2), "got 2 buffers, and need 4", write(0, 0, "ab", "AB"))
+	refused(newCode(t, 3, 0), "write 0 isn't to a data shard", write(3, 0, "ab", "AB"))
+}
+
 func TestAQueueOnLargeShardsMatchesItsUpdates(t *testing.T) {
 	code, stripe := newCode(t, 10, 4), randomStripe(10, 4, 64<<20)
 	must(t, code.Encode(stripe))

@@ -75,3 +75,12 @@ func TestRebuildRefusals(t *testing.T) {
 		t.Fatal(err)
 	}
 }
+
+func TestARebuildCountsItsLossesBeforeItLooksForBuffers(t *testing.T) {
+	p := smallStripe(t)
+	p.lose([]int{0, 1, 4})
+	p.stripe[2] = nil
+	wantRefused(t, p.stripe, ErrTooManyLosses, "too many losses: 2 left, and need 3", func() error {
+		return p.code.Rebuild(p.stripe, p.missing, make([]uint64, 5))
+	})
+}

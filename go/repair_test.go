@@ -182,3 +182,31 @@ func TestALongRefusalHasEveryRowButAShortMessage(t *testing.T) {
 		t.Fatal(err)
 	}
 }
+
+func TestARefusalCountsAsAReasonThatItsMessageLeavesOut(t *testing.T) {
+	p := encoded(t, blank(2, 20), 1, 1)
+	var want []BadRows
+	for row := 0; row <= 14; row += 2 {
+		p.stripe[0][row] = 1
+		want = append(want, BadRows{row, 1, ErrInconsistent})
+	}
+	p.lose(nil, Run{0, 16, 1}, Run{1, 16, 1})
+	err := p.wantUnmendable(t, append(want, BadRows{16, 1, ErrTooManyLosses})...)
+	if !strings.HasSuffix(err.Error(), "disagreement in row 14, and 1 more") {
+		t.Fatal(err)
+	}
+}
+
+func TestRepairWithTheMostSpares(t *testing.T) {
+	p := encoded(t, append(shardsOf("abcd"), blank(255, 4)...), 1, 4)
+	copies := slices.Repeat(shardsOf("abcd"), 256)
+
+	p.lose([]int{0})
+	p.wantMended(t, lost(0, 0, 1, 254))
+	wantEqual(t, p.stripe, copies)
+
+	p.missing = nil
+	copy(p.stripe[255], "Xbcd")
+	p.wantMended(t, corrupt(255, 0, 1, 255))
+	wantEqual(t, p.stripe, copies)
+}

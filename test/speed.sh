@@ -7,11 +7,7 @@ if [ "$(uname)" != Linux ]; then
   exit 0
 fi
 
-# hosts.sh builds into go/lib while this runs, so it works in a copy.
-copy=$(mktemp -d)
-trap 'rm -rf "$copy"' EXIT
-cp -R go/go.mod go/*.go go/*.c go/internal "$copy"
-stet build shards.stet --lib c -o "$copy/lib"
-cd "$copy"
+. test/copy_package.sh
+cd "$scratch/go"
 go vet -tags speed .
 go test -count=1 -tags speed -run Prompt .
