@@ -10,13 +10,6 @@ import (
 	"testing"
 )
 
-func shardsOf(texts ...string) (buffers [][]byte) {
-	for _, text := range texts {
-		buffers = append(buffers, []byte(text))
-	}
-	return buffers
-}
-
 // crash writes the start of a data shard, but the write reaches only the first few parity shards. It
 // returns the stripe as the whole write would have left it.
 func (p *patient) crash(t *testing.T, data, shard int, after []byte, reached int) (finished [][]byte) {

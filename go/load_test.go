@@ -7,25 +7,6 @@ import (
 	"testing"
 )
 
-// randomStripe is for sizes at which the model would be too slow. Its parity isn't filled in.
-func randomStripe(data, parity, size int) [][]byte {
-	stripe := blank(data+parity, size)
-	source := rand.NewChaCha8([32]byte{})
-	for _, shard := range stripe[:data] {
-		source.Read(shard)
-	}
-	return stripe
-}
-
-// firstShards returns the numbers 0 to count-1.
-func firstShards(count int) []int {
-	numbers := make([]int, count)
-	for i := range numbers {
-		numbers[i] = i
-	}
-	return numbers
-}
-
 // roundTrip encodes, writes, loses as much as it may, rebuilds, repairs and verifies.
 func roundTrip(t *testing.T, code *Code, data, parity, size int) {
 	stripe := randomStripe(data, parity, size)

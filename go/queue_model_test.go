@@ -1,38 +1,9 @@
 package shards
 
 import (
-	"bytes"
 	"math/rand/v2"
 	"testing"
 )
-
-// randomWrites returns writes of up to `longest` bytes, whose old bytes are copied from the data.
-func randomWrites(rng *rand.Rand, data [][]byte, count, longest int) []Write {
-	writes := make([]Write, count)
-	for i := range writes {
-		shard := rng.IntN(len(data))
-		offset := rng.IntN(len(data[shard]) + 1)
-		after := make([]byte, rng.IntN(min(longest, len(data[shard])-offset)+1))
-		for at := range after {
-			after[at] = byte(rng.Uint32())
-		}
-		writes[i] = Write{shard, offset, bytes.Clone(data[shard][offset:][:len(after)]), after}
-	}
-	return writes
-}
-
-// wantFlushed updates the parity and then writes the data in order, as the daemon does. The stripe
-// has to end up as encoding it again would leave it.
-func wantFlushed(t *testing.T, code *Code, stripe [][]byte, data int, writes []Write) {
-	t.Helper()
-	must(t, code.UpdateQueue(writes, stripe[data:]))
-	for _, write := range writes {
-		copy(stripe[write.Shard][write.Offset:], write.After)
-	}
-	want := clone(stripe)
-	must(t, code.Encode(want))
-	wantEqual(t, stripe, want)
-}
 
 func TestAQueueMatchesEncodingAgain(t *testing.T) {
 	rng := rand.New(rand.NewPCG(5, 6))

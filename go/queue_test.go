@@ -1,59 +1,9 @@
 package shards
 
 import (
-	"bytes"
 	"fmt"
-	"math/rand/v2"
 	"testing"
 )
-
-func write(shard, offset int, before, after string) Write {
-	return Write{shard, offset, []byte(before), []byte(after)}
-}
-
-func twoWrites() []Write { return []Write{write(2, 7, "123", "789"), write(0, 0, "ab", "AB")} }
-
-// partOf returns the bytes from:to of each buffer.
-func partOf(buffers [][]byte, from, to int) (parts [][]byte) {
-	for _, buffer := range buffers {
-		parts = append(parts, buffer[from:to])
-	}
-	return parts
-}
-
-// bytesOf returns the writes' old and new bytes.
-func bytesOf(writes []Write) (buffers [][]byte) {
-	for _, write := range writes {
-		buffers = append(buffers, write.Before, write.After)
-	}
-	return buffers
-}
-
-// updateEach makes a call to Update for each write.
-func updateEach(code *Code, writes []Write, parity [][]byte) error {
-	parts := make([][]byte, len(parity))
-	for _, write := range writes {
-		for t, buffer := range parity {
-			parts[t] = buffer[write.Offset:][:len(write.After)]
-		}
-		if err := code.Update(write.Shard, write.Before, write.After, parts); err != nil {
-			return err
-		}
-	}
-	return nil
-}
-
-// spacedWrites puts 4096 random bytes in each data shard in turn, with this step between offsets.
-func spacedWrites(data [][]byte, count, step int) []Write {
-	source := rand.NewChaCha8([32]byte{1})
-	writes := make([]Write, count)
-	for i := range writes {
-		shard, offset := i%len(data), i*step
-		writes[i] = Write{shard, offset, bytes.Clone(data[shard][offset:][:4096]), make([]byte, 4096)}
-		source.Read(writes[i].After)
-	}
-	return writes
-}
 
 func TestSmallQueues(t *testing.T) {
 	const unchanged = "[7f 78 79 72 73 6c 26 2b 28 2d 49 6a 6b 7c 7d 9e 38 73 7e 51]"

@@ -41,10 +41,6 @@ func agree(row [][]byte, data int, shards []int) bool {
 	})
 }
 
-func without(shards []int, left int) []int {
-	return slices.DeleteFunc(slices.Clone(shards), func(shard int) bool { return shard == left })
-}
-
 // trusted returns the shards to rebuild the rest of a row from, or the reason that it can't be.
 func trusted(row [][]byte, data int, present []int) ([]int, error) {
 	if len(present) < data {

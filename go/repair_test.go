@@ -85,14 +85,6 @@ func (p *patient) wantRefused(t *testing.T, kind error, message string) {
 	wantRefused(t, p.stripe, kind, message, func() error { _, err := p.repair(); return err })
 }
 
-func lost(shard, first, count, spares int) RebuiltRun {
-	return RebuiltRun{Run{shard, first, count}, false, spares}
-}
-
-func corrupt(shard, first, count, spares int) RebuiltRun {
-	return RebuiltRun{Run{shard, first, count}, true, spares}
-}
-
 func TestRepairASectorOnEachOfFiveDisks(t *testing.T) {
 	p := largeStripe(t)
 	p.lose(nil, Run{13, 50, 1}, Run{0, 10, 1}, Run{1, 20, 1}, Run{2, 30, 1}, Run{3, 40, 1})

@@ -24,10 +24,7 @@ func TestUpdateMatchesEncodingAgain(t *testing.T) {
 			}
 			must(t, code.Encode(want))
 
-			var parity [][]byte
-			for _, buffer := range stripe[shape.data:] {
-				parity = append(parity, buffer[start:end])
-			}
+			parity := partOf(stripe[shape.data:], start, end)
 			before := bytes.Clone(stripe[shard][start:end])
 			copy(stripe[shard][start:end], want[shard][start:end])
 			must(t, code.Update(shard, before, stripe[shard][start:end], parity))
