@@ -130,19 +130,19 @@ func TestRunningOutOfMemoryChangesNoByte(t *testing.T) {
 
 // The repair has several steps, and so could stop between them.
 func TestARepairThatRunsOutOfMemoryChangesNoByte(t *testing.T) {
-	p := smallStripe(t)
-	p.lose(nil, Run{0, 0, 1}, Run{4, 0, 2})
-	p.stripe[1][9] = 'T'
-	before := clone(p.stripe)
-	call := func() error { _, err := p.repair(); return err }
+	f := smallStripe(t)
+	f.lose(nil, Run{0, 0, 1}, Run{4, 0, 2})
+	f.stripe[1][9] = 'T'
+	before := clone(f.stripe)
+	call := func() error { _, err := f.repair(); return err }
 
 	err := allocator.WithLimit(0, call)
 	for requests := 1; errors.Is(err, ErrInternal) && requests < 1000; requests++ {
-		wantEqual(t, p.stripe, before)
+		wantEqual(t, f.stripe, before)
 		err = allocator.WithLimit(requests, call)
 	}
 	must(t, err)
-	wantEqual(t, p.stripe, p.original)
+	wantEqual(t, f.stripe, f.original)
 }
 
 // Memory runs out partway through making the plan.

@@ -38,31 +38,31 @@ func TestAHugeShardNumberIsRefused(t *testing.T) {
 
 func TestEveryBitOfARepairsNumbersCounts(t *testing.T) {
 	const badRun = "unreadable run 0 is empty, or reaches outside the stripe"
-	p := smallStripe(t)
+	f := smallStripe(t)
 	for _, number := range falseZeros {
 		noSuchShard := fmt.Sprintf("there's no shard %d", number)
 		for run, message := range map[Run]string{
 			{number, 0, 1}: noSuchShard, {0, number, 1}: badRun, {0, 0, number + 1}: badRun, {0, 1, math.MaxInt}: badRun,
 		} {
-			p.missing, p.unreadable = nil, []Run{run}
-			p.wantRefused(t, ErrInvalidArgument, message)
+			f.missing, f.unreadable = nil, []Run{run}
+			f.wantRefused(t, ErrInvalidArgument, message)
 		}
-		p.missing, p.unreadable = []int{number}, nil
-		p.wantRefused(t, ErrInvalidArgument, noSuchShard)
+		f.missing, f.unreadable = []int{number}, nil
+		f.wantRefused(t, ErrInvalidArgument, noSuchShard)
 	}
 
-	for _, p.sectorSize = range []int{1<<32 + 1, math.MaxInt} {
-		p.lose([]int{0})
-		p.wantMended(t, lost(0, 0, 1, 1))
+	for _, f.sectorSize = range []int{1<<32 + 1, math.MaxInt} {
+		f.lose([]int{0})
+		f.wantMended(t, lost(0, 0, 1, 1))
 	}
 }
 
 func TestEveryBitOfAWritesNumbersCounts(t *testing.T) {
-	p := smallStripe(t)
+	f := smallStripe(t)
 	refused := func(message string, write Write) {
 		t.Helper()
-		wantRefused(t, p.stripe, ErrInvalidArgument, message, func() error {
-			return p.code.UpdateQueue([]Write{write}, p.stripe[3:])
+		wantRefused(t, f.stripe, ErrInvalidArgument, message, func() error {
+			return f.code.UpdateQueue([]Write{write}, f.stripe[3:])
 		})
 	}
 	for _, number := range append(falseZeros, math.MaxInt) {

@@ -108,21 +108,21 @@ func TestARefusedCallTouchesNothing(t *testing.T) {
 // be read. For the others, only those in the report can be written.
 func TestARepairTouchesOnlyWhatItShould(t *testing.T) {
 	page := os.Getpagesize()
-	p := encoded(t, randomStripe(4, 6, 5*page), 4, page)
-	p.lose([]int{9}, Run{0, 1, 2}, Run{1, 2, 1}, Run{2, 2, 2}, Run{3, 2, 1}, Run{4, 2, 1})
-	p.stripe[5][4*page] ^= 1
-	p.stripe = protectedStripe(t, p.stripe, firstShards(9), nil)
-	allow := func(run Run, access int) { must(t, syscall.Mprotect(p.sectors(p.stripe, run), access)) }
-	for _, run := range p.unreadable {
+	f := encoded(t, randomStripe(4, 6, 5*page), 4, page)
+	f.lose([]int{9}, Run{0, 1, 2}, Run{1, 2, 1}, Run{2, 2, 2}, Run{3, 2, 1}, Run{4, 2, 1})
+	f.stripe[5][4*page] ^= 1
+	f.stripe = protectedStripe(t, f.stripe, firstShards(9), nil)
+	allow := func(run Run, access int) { must(t, syscall.Mprotect(f.sectors(f.stripe, run), access)) }
+	for _, run := range f.unreadable {
 		allow(run, noAccess)
 	}
 
-	p.unreadable = append(p.unreadable, Run{5, 2, 1})
-	if _, err := p.repair(); !errors.Is(err, ErrTooManyLosses) {
+	f.unreadable = append(f.unreadable, Run{5, 2, 1})
+	if _, err := f.repair(); !errors.Is(err, ErrTooManyLosses) {
 		t.Fatalf("got %v", err)
 	}
 
-	p.unreadable = p.unreadable[:len(p.unreadable)-1]
+	f.unreadable = f.unreadable[:len(f.unreadable)-1]
 	report := []RebuiltRun{
 		lost(0, 1, 1, 4), lost(0, 2, 1, 0), lost(1, 2, 1, 0), lost(2, 2, 1, 0), lost(2, 3, 1, 4),
 		lost(3, 2, 1, 0), lost(4, 2, 1, 0), corrupt(5, 4, 1, 5),
@@ -131,23 +131,23 @@ func TestARepairTouchesOnlyWhatItShould(t *testing.T) {
 	for _, rebuilt := range report {
 		allow(rebuilt.Run, readWrite)
 	}
-	p.wantMended(t, report...)
+	f.wantMended(t, report...)
 
-	p.stripe, p.missing, p.unreadable = protectedStripe(t, p.stripe, firstShards(10), nil), nil, nil
-	p.wantMended(t)
+	f.stripe, f.missing, f.unreadable = protectedStripe(t, f.stripe, firstShards(10), nil), nil, nil
+	f.wantMended(t)
 }
 
 // Shard 0's first sector ends a page that can't be written, and its second begins one that can.
 func TestARepairMendsTheWritablePartOfAShard(t *testing.T) {
 	page := os.Getpagesize()
-	p := encoded(t, randomStripe(3, 2, 200), 3, 100)
+	f := encoded(t, randomStripe(3, 2, 200), 3, 100)
 	pages := reserve(t, 2*page, readWrite)
-	copy(pages[page-100:], p.stripe[0])
-	p.stripe[0] = pages[page-100 : page+100]
+	copy(pages[page-100:], f.stripe[0])
+	f.stripe[0] = pages[page-100 : page+100]
 	must(t, syscall.Mprotect(pages[:page], readOnly))
 
-	p.lose(nil, Run{0, 1, 1})
-	p.wantMended(t, lost(0, 1, 1, 1))
+	f.lose(nil, Run{0, 1, 1})
+	f.wantMended(t, lost(0, 1, 1, 1))
 }
 
 // The parity is 8 GiB. None of it can be touched while the last write is at fault, and after that only
@@ -262,15 +262,15 @@ func TestAReadErrorInAMappedShardEndsTheProcess(t *testing.T) {
 		return
 	}
 
-	p := largeStripe(t)
-	must(t, os.WriteFile(path, p.stripe[0], 0o600))
+	f := largeStripe(t)
+	must(t, os.WriteFile(path, f.stripe[0], 0o600))
 	file, err := os.Open(path)
 	must(t, err)
-	p.stripe[0], err = syscall.Mmap(int(file.Fd()), 0, len(p.stripe[0]), readOnly, syscall.MAP_SHARED)
+	f.stripe[0], err = syscall.Mmap(int(file.Fd()), 0, len(f.stripe[0]), readOnly, syscall.MAP_SHARED)
 	must(t, err)
 	must(t, os.Truncate(path, 0))
 
 	debug.SetPanicOnFault(true)
 	defer func() { _ = recover() }()
-	t.Log(p.code.Verify(p.stripe, nil))
+	t.Log(f.code.Verify(f.stripe, nil))
 }

@@ -24,9 +24,9 @@ func TestSmallQueues(t *testing.T) {
 		"no bytes":  {0, 10, []Write{write(0, 10, "", "")}, unchanged},
 	} {
 		t.Run(name, func(t *testing.T) {
-			p, given := smallStripe(t), clone(bytesOf(queue.writes))
-			must(t, p.code.UpdateQueue(queue.writes, partOf(p.stripe[3:], queue.from, queue.to)))
-			if got := fmt.Sprintf("[% x % x]", p.stripe[3], p.stripe[4]); got != queue.want {
+			f, given := smallStripe(t), clone(bytesOf(queue.writes))
+			must(t, f.code.UpdateQueue(queue.writes, partOf(f.stripe[3:], queue.from, queue.to)))
+			if got := fmt.Sprintf("[% x % x]", f.stripe[3], f.stripe[4]); got != queue.want {
 				t.Fatalf("got %s, want %s", got, queue.want)
 			}
 			wantEqual(t, bytesOf(queue.writes), given)
@@ -50,21 +50,21 @@ func TestWritesToTheSameBytes(t *testing.T) {
 		"klmnopqR**": {write(1, 7, "rs", "RS"), write(1, 8, "St", "**")},
 	} {
 		t.Run(after, func(t *testing.T) {
-			p := smallStripe(t)
-			must(t, p.code.UpdateQueue(writes, p.stripe[3:]))
-			copy(p.stripe[1], after)
-			must(t, p.code.Verify(p.stripe, nil))
+			f := smallStripe(t)
+			must(t, f.code.UpdateQueue(writes, f.stripe[3:]))
+			copy(f.stripe[1], after)
+			must(t, f.code.Verify(f.stripe, nil))
 		})
 	}
 }
 
 func TestQueueRefusals(t *testing.T) {
-	p := smallStripe(t)
-	parity := p.stripe[3:]
+	f := smallStripe(t)
+	parity := f.stripe[3:]
 	refused := func(kind error, message string, writes []Write, parity ...[]byte) {
 		t.Helper()
-		wantRefused(t, append(bytesOf(writes), p.stripe...), kind, message, func() error {
-			return p.code.UpdateQueue(writes, parity)
+		wantRefused(t, append(bytesOf(writes), f.stripe...), kind, message, func() error {
+			return f.code.UpdateQueue(writes, parity)
 		})
 	}
 
@@ -82,7 +82,7 @@ func TestQueueRefusals(t *testing.T) {
 	refused(ErrInvalidArgument, "write 0 reaches past the end of the parity", []Write{write(0, 11, "", "")}, parity...)
 
 	refused(ErrInvalidArgument, "got 5 buffers, and need 6", twoWrites(), parity[0])
-	refused(ErrInvalidArgument, "got 3 buffers, and need 2", nil, p.stripe[2:]...)
+	refused(ErrInvalidArgument, "got 3 buffers, and need 2", nil, f.stripe[2:]...)
 	refused(ErrInvalidArgument, "buffers 0 and 1 differ in size", nil, parity[0], parity[1][1:])
 	refused(ErrOverlap, "buffers 0 and 1 overlap", nil, parity[0], parity[0])
 

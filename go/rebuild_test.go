@@ -77,10 +77,10 @@ func TestRebuildRefusals(t *testing.T) {
 }
 
 func TestARebuildCountsItsLossesBeforeItLooksForBuffers(t *testing.T) {
-	p := smallStripe(t)
-	p.lose([]int{0, 1, 4})
-	p.stripe[2] = nil
-	wantRefused(t, p.stripe, ErrTooManyLosses, "too many losses: 2 left, and need 3", func() error {
-		return p.code.Rebuild(p.stripe, p.missing, make([]uint64, 5))
+	f := smallStripe(t)
+	f.lose([]int{0, 1, 4})
+	f.stripe[2] = nil
+	wantRefused(t, f.stripe, ErrTooManyLosses, "too many losses: 2 left, and need 3", func() error {
+		return f.code.Rebuild(f.stripe, f.missing, make([]uint64, 5))
 	})
 }

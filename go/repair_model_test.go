@@ -57,25 +57,26 @@ func trusted(row [][]byte, data int, present []int) ([]int, error) {
 	return nil, ErrInconsistent
 }
 
-func (p *patient) present(row int) []int {
-	return slices.DeleteFunc(firstShards(len(p.stripe)), func(shard int) bool {
-		return slices.Contains(p.missing, shard) || slices.ContainsFunc(p.unreadable, func(run Run) bool {
+// presentIn returns the shards whose sectors in this row aren't lost.
+func presentIn(f *fixture, row int) []int {
+	return slices.DeleteFunc(firstShards(len(f.stripe)), func(shard int) bool {
+		return slices.Contains(f.missing, shard) || slices.ContainsFunc(f.unreadable, func(run Run) bool {
 			return run.Shard == shard && run.First <= row && row < run.First+run.Count
 		})
 	})
 }
 
 // modelRepair returns the stripe and the report that a repair should give, unless there are bad rows.
-func (p *patient) modelRepair(data int) (stripe [][]byte, report []RebuiltRun, bad []BadRows) {
-	stripe = clone(p.stripe)
+func modelRepair(f *fixture) (stripe [][]byte, report []RebuiltRun, bad []BadRows) {
+	stripe = clone(f.stripe)
 	byShard := make([][]RebuiltRun, len(stripe))
-	for number := 0; number*p.sectorSize < len(stripe[0]); number++ {
-		row, present := make([][]byte, len(stripe)), p.present(number)
+	for number := 0; number*f.sectorSize < len(stripe[0]); number++ {
+		row, present := make([][]byte, len(stripe)), presentIn(f, number)
 		for shard := range row {
-			row[shard] = p.sectors(stripe, Run{shard, number, 1})
+			row[shard] = f.sectors(stripe, Run{shard, number, 1})
 		}
 
-		kept, reason := trusted(row, data, present)
+		kept, reason := trusted(row, f.data, present)
 		if reason != nil {
 			if n := len(bad) - 1; n >= 0 && bad[n].First+bad[n].Count == number && bad[n].Reason == reason {
 				bad[n].Count++
@@ -89,8 +90,8 @@ func (p *patient) modelRepair(data int) (stripe [][]byte, report []RebuiltRun, b
 			if slices.Contains(kept, shard) {
 				continue
 			}
-			copy(row[shard], predict(row, kept[:data], shard))
-			next := RebuiltRun{Run{shard, number, 1}, slices.Contains(present, shard), len(present) - data}
+			copy(row[shard], predict(row, kept[:f.data], shard))
+			next := RebuiltRun{Run{shard, number, 1}, slices.Contains(present, shard), len(present) - f.data}
 			if n := len(runs) - 1; n >= 0 && runs[n].First+runs[n].Count == number &&
 				runs[n].Corrupt == next.Corrupt && runs[n].Spares == next.Spares {
 				runs[n].Count++
@@ -102,31 +103,6 @@ func (p *patient) modelRepair(data int) (stripe [][]byte, report []RebuiltRun, b
 	return stripe, slices.Concat(byShard...), bad
 }
 
-// harm loses and corrupts sectors at random, and often more of them than can be mended.
-func (p *patient) harm(rng *rand.Rand, parity int) {
-	total, size := len(p.stripe), len(p.stripe[0])
-	rows := (size + p.sectorSize - 1) / p.sectorSize
-	randomRun := func() Run {
-		first := rng.IntN(rows)
-		return Run{rng.IntN(total), first, 1 + rng.IntN(min(rows-first, 1<<rng.IntN(6)))}
-	}
-
-	missing, unreadable := make([]int, rng.IntN(parity/2+2)), make([]Run, rng.IntN(6))
-	for i := range missing {
-		missing[i] = rng.IntN(total)
-	}
-	for i := range unreadable {
-		unreadable[i] = randomRun()
-	}
-	p.lose(missing, unreadable...)
-	for range rng.IntN(5) {
-		rotten := p.sectors(p.stripe, randomRun())
-		for range 1 << rng.IntN(5) {
-			rotten[rng.IntN(len(rotten))] ^= byte(rng.Uint32())
-		}
-	}
-}
-
 func TestRepairMatchesAPlainVersion(t *testing.T) {
 	rng := rand.New(rand.NewPCG(3, 4))
 	mended, refused := 0, 0
@@ -136,19 +112,18 @@ func TestRepairMatchesAPlainVersion(t *testing.T) {
 		if rng.IntN(20) == 0 { // These rows straddle the tiles in which the library checks them.
 			size, sectorSize = 1+rng.IntN(15_000), 100+rng.IntN(6000)
 		}
-		p := encoded(t, randomStripe(data, parity, size), data, sectorSize)
-		p.harm(rng, parity)
+		f := encoded(t, randomStripe(data, parity, size), data, sectorSize)
+		f.damageAtRandom(rng)
 
-		stripe, report, bad := p.modelRepair(data)
+		stripe, report, bad := modelRepair(f)
 		if bad != nil {
-			p.wantUnmendable(t, bad...)
+			f.wantUnmendable(t, bad...)
 			refused++
 			continue
 		}
-		p.original = stripe
-		p.wantMended(t, report...)
-		must(t, p.code.Encode(stripe))
-		wantEqual(t, p.stripe, stripe)
+		f.wantRepairedTo(t, stripe, report...)
+		must(t, f.code.Encode(stripe))
+		wantEqual(t, f.stripe, stripe)
 		mended++
 	}
 	if min(mended, refused) < 1000 {
@@ -158,9 +133,10 @@ func TestRepairMatchesAPlainVersion(t *testing.T) {
 
 // Damage that makes a row look like another stripe's, but for one sector, gets that sector blamed.
 func TestRepairIsFooledByAsManyCorruptSectorsAsSpares(t *testing.T) {
-	p := smallStripe(t)
-	p.original[0][0] ^= 1
-	must(t, p.code.Encode(p.original))
-	p.stripe[3][0], p.stripe[4][0] = p.original[3][0], p.original[4][0]
-	p.wantMended(t, corrupt(0, 0, 1, 2))
+	f := smallStripe(t)
+	other := clone(f.stripe)
+	other[0][0] ^= 1
+	must(t, f.code.Encode(other))
+	f.stripe[3][0], f.stripe[4][0] = other[3][0], other[4][0]
+	f.wantRepairedTo(t, other, corrupt(0, 0, 1, 2))
 }

@@ -36,22 +36,14 @@ func busyTime(job func()) time.Duration {
 	return now() - start
 }
 
-func (p *patient) repairTime() time.Duration { return busyTime(func() { p.repair() }) }
-
-// heal puts the stripe back as it was encoded.
-func (p *patient) heal() {
-	p.missing, p.unreadable = nil, nil
-	for shard := range p.stripe {
-		copy(p.stripe[shard], p.original[shard])
-	}
-}
+func repairTime(f *fixture) time.Duration { return busyTime(func() { f.repair() }) }
 
 // wantPrompt times a repair that's refused. Noise only adds time, so it has three tries.
-func (p *patient) wantPrompt(t *testing.T, mending time.Duration) {
+func wantPrompt(t *testing.T, f *fixture, mending time.Duration) {
 	t.Helper()
-	refusing := p.repairTime()
+	refusing := repairTime(f)
 	for try := 1; try < 3 && refusing > aFew*mending; try++ {
-		refusing = min(refusing, p.repairTime())
+		refusing = min(refusing, repairTime(f))
 	}
 	t.Logf("refusing took %v, which is %.1f times as long as mending", refusing, float64(refusing)/float64(mending))
 	if refusing > aFew*mending {
@@ -77,50 +69,50 @@ func fill(buffers [][]byte, value byte) {
 }
 
 // mendingTime fills shard 0 with a value, and times the repair that mends all its 2048 sectors.
-func (p *patient) mendingTime(t *testing.T, value byte, spares int) time.Duration {
-	fill(p.stripe[:1], value)
-	p.wantMended(t, corrupt(0, 0, 2048, spares))
-	fill(p.stripe[:1], value)
-	return p.repairTime()
+func mendingTime(t *testing.T, f *fixture, value byte) time.Duration {
+	fill(f.stripe[:1], value)
+	f.wantMended(t, corrupt(0, 0, 2048, f.parity))
+	fill(f.stripe[:1], value)
+	return repairTime(f)
 }
 
 var everyRow = BadRows{0, 2048, ErrInconsistent}
 
 func TestPromptRefusalOfBlankShards(t *testing.T) {
-	p := encoded(t, pagedStripe(200, 20, 1<<20, 512), 200, 512)
-	mending := p.mendingTime(t, 0, 20)
+	f := encoded(t, pagedStripe(200, 20, 1<<20, 512), 200, 512)
+	mending := mendingTime(t, f, 0)
 	for name, try := range map[string]struct {
 		from, to int
 		missing  []int
 	}{"0 to 3": {0, 4, nil}, "4 to 7": {4, 8, nil}, "0 to 7": {0, 8, nil}, "0 to 3 with 9 missing": {0, 4, []int{9}}} {
 		t.Run(name, func(t *testing.T) {
-			p.heal()
-			p.lose(try.missing)
-			fill(p.stripe[try.from:try.to], 0)
-			p.wantUnmendable(t, everyRow)
-			p.wantPrompt(t, mending)
+			f.heal()
+			f.lose(try.missing)
+			fill(f.stripe[try.from:try.to], 0)
+			f.wantUnmendable(t, everyRow)
+			wantPrompt(t, f, mending)
 		})
 	}
 }
 
 func TestPromptRefusalOfFilledShards(t *testing.T) {
-	p := encoded(t, blank(256, 1<<20), 128, 512)
-	mending := p.mendingTime(t, 0xff, 128)
-	fill(p.stripe[:4], 0xff)
-	p.wantUnmendable(t, everyRow)
-	p.wantPrompt(t, mending)
+	f := encoded(t, blank(256, 1<<20), 128, 512)
+	mending := mendingTime(t, f, 0xff)
+	fill(f.stripe[:4], 0xff)
+	f.wantUnmendable(t, everyRow)
+	wantPrompt(t, f, mending)
 }
 
 func TestPromptRefusalWhenEachSpareGoesWrongEarlier(t *testing.T) {
-	p := encoded(t, pagedStripe(128, 128, 1<<20, 512), 128, 512)
-	mending := p.mendingTime(t, 0, 128)
-	for i, shard := range p.stripe[128:] {
+	f := encoded(t, pagedStripe(128, 128, 1<<20, 512), 128, 512)
+	mending := mendingTime(t, f, 0)
+	for i, shard := range f.stripe[128:] {
 		for at := 511 - i; at < len(shard); at += 512 {
 			shard[at] ^= 1
 		}
 	}
-	p.wantUnmendable(t, everyRow)
-	p.wantPrompt(t, mending)
+	f.wantUnmendable(t, everyRow)
+	wantPrompt(t, f, mending)
 }
 
 func pick[T any](rng *rand.Rand, choices ...T) T { return choices[rng.IntN(len(choices))] }
@@ -183,10 +175,10 @@ func TestPromptRefusalOfAnyDamage(t *testing.T) {
 		count := max(8, min(200, (1<<20)/((data+parity)*max(sectorSize, 512))))
 		size := count*step*sectorSize + 4096
 		stripe := pick(rng, randomStripe(data, parity, size), pagedStripe(data, parity, size, sectorSize), blank(data+parity, size))
-		p := encoded(t, stripe, data, sectorSize)
+		f := encoded(t, stripe, data, sectorSize)
 		eachRow := func(damage func(row [][]byte)) {
 			for i := range count {
-				damage(partOf(p.stripe, i*step*sectorSize, (i*step+1)*sectorSize))
+				damage(partOf(f.stripe, i*step*sectorSize, (i*step+1)*sectorSize))
 			}
 		}
 
@@ -195,18 +187,18 @@ func TestPromptRefusalOfAnyDamage(t *testing.T) {
 			mending := time.Hour
 			for range 2 {
 				eachRow(func(row [][]byte) { row[culprit][at] ^= 1 })
-				mending = min(mending, p.repairTime())
+				mending = min(mending, repairTime(f))
 			}
-			wantEqual(t, p.stripe, p.original)
+			wantEqual(t, f.stripe, f.original)
 
 			seed := rng.Uint64()
 			eachRow(func(row [][]byte) { harm.do(t, rand.New(rand.NewPCG(seed, 0)), row, data) })
-			p.missing = rng.Perm(data + parity)[:pick(rng, 0, 0, 0, 1, rng.IntN(parity+2))]
+			f.missing = rng.Perm(data + parity)[:pick(rng, 0, 0, 0, 1, rng.IntN(parity+2))]
 
 			// Some damage changes nothing, or passes for one corrupt sector.
-			if _, err := p.repair(); errors.As(err, new(*UnmendableError)) {
+			if _, err := f.repair(); errors.As(err, new(*UnmendableError)) {
 				refused++
-				p.wantPrompt(t, mending)
+				wantPrompt(t, f, mending)
 			}
 		})
 	}
