@@ -98,6 +98,22 @@ func TestRunningOutOfMemoryEndsOnlyTheCall(t *testing.T) {
 	}
 }
 
+// wantAllOrNothing has memory run out at each of a call's requests in turn, and checks that no byte
+// changes until there's enough for it to succeed.
+func wantAllOrNothing(t *testing.T, stripe [][]byte, call func() error) {
+	t.Helper()
+	before := clone(stripe)
+	err := allocator.WithLimit(0, call)
+	for requests := 1; errors.Is(err, ErrInternal) && requests < 1000; requests++ {
+		wantEqual(t, stripe, before)
+		err = allocator.WithLimit(requests, call)
+	}
+	must(t, err)
+	if slices.EqualFunc(stripe, before, bytes.Equal) {
+		t.Fatal("the call has nothing to change, so this tests nothing")
+	}
+}
+
 // Each call has two passes over more than one tile, so there's somewhere for it to stop halfway.
 func TestRunningOutOfMemoryChangesNoByte(t *testing.T) {
 	const size = 300_000
@@ -111,19 +127,8 @@ func TestRunningOutOfMemoryChangesNoByte(t *testing.T) {
 		},
 	} {
 		t.Run(name, func(t *testing.T) {
-			before := randomStripe(4, 6, size)
-			stripe := clone(before)
-			call := func() error { return write(stripe) }
-
-			err := allocator.WithLimit(0, call)
-			for requests := 1; errors.Is(err, ErrInternal) && requests < 1000; requests++ {
-				wantEqual(t, stripe, before)
-				err = allocator.WithLimit(requests, call)
-			}
-			must(t, err)
-			if slices.EqualFunc(stripe, before, bytes.Equal) {
-				t.Fatal("the call has nothing to change, so this tests nothing")
-			}
+			stripe := randomStripe(4, 6, size)
+			wantAllOrNothing(t, stripe, func() error { return write(stripe) })
 		})
 	}
 }
@@ -133,15 +138,7 @@ func TestARepairThatRunsOutOfMemoryChangesNoByte(t *testing.T) {
 	f := smallStripe(t)
 	f.lose(nil, Run{0, 0, 1}, Run{4, 0, 2})
 	f.stripe[1][9] = 'T'
-	before := clone(f.stripe)
-	call := func() error { _, err := f.repair(); return err }
-
-	err := allocator.WithLimit(0, call)
-	for requests := 1; errors.Is(err, ErrInternal) && requests < 1000; requests++ {
-		wantEqual(t, f.stripe, before)
-		err = allocator.WithLimit(requests, call)
-	}
-	must(t, err)
+	wantAllOrNothing(t, f.stripe, func() error { _, err := f.repair(); return err })
 	wantEqual(t, f.stripe, f.original)
 }
 
