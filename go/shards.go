@@ -43,20 +43,14 @@ var _ embed.FS
 type Code struct{ layout C.shards_Layout }
 
 // New returns the code for stripes of up to 256 shards, of which at least one is data.
-func New(dataShards, parityShards int) (*Code, error) {
-	heap := newHeap()
-	defer heap.free()
-	var result C.shards_LayoutOrProblem
-	err := heap.call(func() status {
-		return C.shards_try_Layout_new(heap.c, C.int64_t(dataShards), C.int64_t(parityShards), &result)
+func New(dataShards, parityShards int) (code *Code, err error) {
+	err = ask(func(heap heap, result *C.shards_LayoutOrProblem) status {
+		return C.shards_try_Layout_new(heap.c, C.int64_t(dataShards), C.int64_t(parityShards), result)
+	}, func(_ heap, layout *C.shards_Layout) error {
+		code = &Code{*layout}
+		return nil
 	})
-	if err != nil {
-		return nil, err
-	}
-	if result.kind == C.shards_LayoutOrProblem_failed {
-		return nil, refusal(heap, unsafe.Pointer(&result.anon0))
-	}
-	return &Code{*(*C.shards_Layout)(unsafe.Pointer(&result.anon0))}, nil
+	return code, err
 }
 
 // Encode fills the parity shards from the data shards. It takes a buffer for every shard.
@@ -68,25 +62,17 @@ func (c *Code) Encode(shards [][]byte) error {
 
 // Choose returns the survivors that Rebuild will read, cheapest first, so that the caller can fetch
 // just those. It takes a cost for every shard, and ignores those of the missing ones.
-func (c *Code) Choose(missing []int, costs []uint64) ([]int, error) {
-	heap := newHeap()
-	defer heap.free()
-	var result C.shards_U8ListOrProblem
-	err := heap.call(func() status {
-		return C.shards_try_choose(heap.c, &c.layout, intSlice(missing), u64Slice(costs), &result)
+func (c *Code) Choose(missing []int, costs []uint64) (chosen []int, err error) {
+	err = ask(func(heap heap, result *C.shards_U8ListOrProblem) status {
+		return C.shards_try_choose(heap.c, &c.layout, intSlice(missing), u64Slice(costs), result)
+	}, func(_ heap, list *C.shards_U8List) error {
+		chosen = make([]int, list.size)
+		for i, number := range unsafe.Slice(list.data, list.size) {
+			chosen[i] = int(number)
+		}
+		return nil
 	})
-	if err != nil {
-		return nil, err
-	}
-	if result.kind == C.shards_U8ListOrProblem_failed {
-		return nil, refusal(heap, unsafe.Pointer(&result.anon0))
-	}
-	list := (*C.shards_U8List)(unsafe.Pointer(&result.anon0))
-	chosen := make([]int, list.size)
-	for i, number := range unsafe.Slice(list.data, list.size) {
-		chosen[i] = int(number)
-	}
-	return chosen, nil
+	return chosen, err
 }
 
 // Rebuild fills the missing shards' buffers from the survivors that Choose names. Those and the
@@ -132,20 +118,15 @@ type Write struct {
 // In an error, writes are numbered from 0. Buffers are numbered as each write's Before and After in
 // turn, and then the parity.
 func (c *Code) UpdateQueue(writes []Write, parity [][]byte) error {
-	heap := newHeap()
-	defer heap.free()
-	var result C.shards_StretchUpdateListListOrProblem
-	err := heap.call(func() status {
-		return C.shards_try_plan_queue(heap.c, &c.layout, writeSlice(writes), spansOf(parity), &result)
+	return ask(func(heap heap, result *C.shards_StretchUpdateListListOrProblem) status {
+		return C.shards_try_plan_queue(heap.c, &c.layout, writeSlice(writes), spansOf(parity), result)
+	}, func(heap heap, lists *C.shards_StretchUpdateListList) error {
+		return runUpdates(heap, lists, writes, parity)
 	})
-	if err != nil {
-		return err
-	}
-	if result.kind == C.shards_StretchUpdateListListOrProblem_failed {
-		return refusal(heap, unsafe.Pointer(&result.anon0))
-	}
+}
 
-	lists := (*C.shards_StretchUpdateListList)(unsafe.Pointer(&result.anon0))
+// runUpdates runs each data shard's updates, each on its own stretch of the writes and the parity.
+func runUpdates(heap heap, lists *C.shards_StretchUpdateListList, writes []Write, parity [][]byte) error {
 	parts := make([][]byte, 2+len(parity))
 	for _, list := range unsafe.Slice(lists.data, lists.size) {
 		steps := unsafe.Slice(list.data, list.size)
@@ -175,26 +156,18 @@ func (c *Code) Verify(shards [][]byte, missing []int) error {
 	defer pinner.Unpin()
 	contents, addresses := lend(&pinner, shards)
 
-	heap := newHeap()
-	defer heap.free()
-	var result C.shards_VerdictOrProblem
-	err := heap.call(func() status {
-		return C.shards_try_verify(heap.c, &c.layout, contents, addresses, intSlice(missing), &result)
+	return ask(func(heap heap, result *C.shards_VerdictOrProblem) status {
+		return C.shards_try_verify(heap.c, &c.layout, contents, addresses, intSlice(missing), result)
+	}, func(_ heap, verdict *C.shards_Verdict) error {
+		switch verdict.kind {
+		case C.shards_Verdict_consistent:
+			return nil
+		case C.shards_Verdict_corrupt: // This case holds the culprit's number, as one byte.
+			return &CorruptError{Shard: int(*held[C.uint8_t](&verdict.anon0))}
+		default:
+			return ErrInconsistent
+		}
 	})
-	if err != nil {
-		return err
-	}
-	if result.kind == C.shards_VerdictOrProblem_failed {
-		return refusal(heap, unsafe.Pointer(&result.anon0))
-	}
-	switch verdict := (*C.shards_Verdict)(unsafe.Pointer(&result.anon0)); verdict.kind {
-	case C.shards_Verdict_consistent:
-		return nil
-	case C.shards_Verdict_corrupt:
-		return &CorruptError{Shard: int(verdict.anon0[0])}
-	default:
-		return ErrInconsistent
-	}
 }
 
 // A Run is Count sectors of one shard, starting with the one numbered First.
@@ -218,37 +191,29 @@ type RebuiltRun struct {
 // of sectors is judged by itself. Its lost sectors are rebuilt, and so is one corrupt sector if the
 // row has two or more spares. If any row can't be mended, Repair writes nothing, and returns an
 // *UnmendableError.
-func (c *Code) Repair(shards [][]byte, sectorSize int, missing []int, unreadable []Run) ([]RebuiltRun, error) {
+func (c *Code) Repair(shards [][]byte, sectorSize int, missing []int, unreadable []Run) (report []RebuiltRun, err error) {
 	var pinner runtime.Pinner
 	defer pinner.Unpin()
 	contents, addresses := lend(&pinner, shards)
 
-	heap := newHeap()
-	defer heap.free()
-	var result C.shards_OutcomeOrProblem
-	err := heap.call(func() status {
+	err = ask(func(heap heap, result *C.shards_OutcomeOrProblem) status {
 		return C.shards_try_plan_repair(heap.c, &c.layout, contents, addresses, C.int64_t(sectorSize),
-			intSlice(missing), runSlice(unreadable), &result)
-	})
-	if err != nil {
-		return nil, err
-	}
-	if result.kind == C.shards_OutcomeOrProblem_failed {
-		return nil, refusal(heap, unsafe.Pointer(&result.anon0))
-	}
-	outcome := (*C.shards_Outcome)(unsafe.Pointer(&result.anon0))
-	if outcome.kind == C.shards_Outcome_refuse {
-		return nil, unmendable((*C.shards_StretchReasonList)(unsafe.Pointer(&outcome.anon0)))
-	}
-
-	mending := (*C.shards_Mending)(unsafe.Pointer(&outcome.anon0))
-	steps := unsafe.Slice(mending.steps.data, mending.steps.size)
-	for i := range steps {
-		if err := run(heap, &steps[i].value, shards, steps[i].start, steps[i].end); err != nil {
-			return nil, err
+			intSlice(missing), runSlice(unreadable), result)
+	}, func(heap heap, outcome *C.shards_Outcome) error {
+		if outcome.kind == C.shards_Outcome_refuse {
+			return unmendable(held[C.shards_StretchReasonList](&outcome.anon0))
 		}
-	}
-	return reportOf(mending), nil
+		mending := held[C.shards_Mending](&outcome.anon0)
+		steps := unsafe.Slice(mending.steps.data, mending.steps.size)
+		for i := range steps {
+			if err := run(heap, &steps[i].value, shards, steps[i].start, steps[i].end); err != nil {
+				return err
+			}
+		}
+		report = reportOf(mending)
+		return nil
+	})
+	return report, err
 }
 
 func reportOf(mending *C.shards_Mending) (report []RebuiltRun) {
@@ -277,17 +242,11 @@ func unmendable(list *C.shards_StretchReasonList) error {
 
 // planAndRun has the library plan a job from where the buffers lie, and runs it unless it's refused.
 func planAndRun(buffers [][]byte, makePlan func(heap, C.shards_SpanSlice, *C.shards_PlanOrProblem) status) error {
-	heap := newHeap()
-	defer heap.free()
-	var result C.shards_PlanOrProblem
-	if err := heap.call(func() status { return makePlan(heap, spansOf(buffers), &result) }); err != nil {
-		return err
-	}
-	if result.kind == C.shards_PlanOrProblem_failed {
-		return refusal(heap, unsafe.Pointer(&result.anon0))
-	}
-	plan := (*C.shards_Plan)(unsafe.Pointer(&result.anon0))
-	return run(heap, plan, buffers, 0, plan.size)
+	return ask(func(heap heap, result *C.shards_PlanOrProblem) status {
+		return makePlan(heap, spansOf(buffers), result)
+	}, func(heap heap, plan *C.shards_Plan) error {
+		return run(heap, plan, buffers, 0, plan.size)
+	})
 }
 
 // run lends the library the bytes from:to of the plan's targets, a tile at a time and four at a time.
@@ -321,9 +280,32 @@ func run(heap heap, plan *C.shards_Plan, buffers [][]byte, from, to C.int64_t) e
 	return nil
 }
 
-// refusal makes an error from the union in a result that failed, which holds a Problem.
-func refusal(heap heap, failed unsafe.Pointer) error {
-	problem := (*C.shards_Problem)(failed)
+// ask has `try` make a call that the library may refuse, on a new heap. A stop or a refusal becomes an
+// error. Otherwise `use` is given the value, which is freed with the heap when `use` returns.
+//
+// Result must be the header's type for a Value or a Problem, as shards_PlanOrProblem is for shards_Plan.
+func ask[Result, Value any](try func(heap, *Result) status, use func(heap, *Value) error) error {
+	heap := newHeap()
+	defer heap.free()
+	var result Result
+	if err := heap.call(func() status { return try(heap, &result) }); err != nil {
+		return err
+	}
+
+	// Every such type has the same two kinds, and its union in the same place, so the smallest can stand
+	// for them all.
+	either := (*C.shards_LayoutOrProblem)(unsafe.Pointer(&result))
+	if either.kind == C.shards_LayoutOrProblem_failed {
+		return refusal(heap, held[C.shards_Problem](&either.anon0))
+	}
+	return use(heap, held[Value](&either.anon0))
+}
+
+// held returns what a variant's case holds. In C, a variant is a kind and a nameless union, which cgo
+// shows as an array of bytes called anon0. The kind says which type those bytes have.
+func held[T, Union any](union *Union) *T { return (*T)(unsafe.Pointer(union)) }
+
+func refusal(heap heap, problem *C.shards_Problem) error {
 	var text C.shards_Text
 	if err := heap.call(func() status { return C.shards_try_describe(heap.c, problem, &text) }); err != nil {
 		return err
