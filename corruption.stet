@@ -10,7 +10,7 @@ import ./layout { Layout, positions }
 import ./problem { Problem }
 import ./proofs/field_laws { distributes, swaps, times }
 import ./proofs/lagrange {
-  is_row, passes_through, recovers, sum_is_value, through, weight_of, weighted_sum,
+  are_weights, passes_through, recovers, sum_is_value, through, weight_of, weighted_sum,
 }
 import ./proofs/polynomials { add_multiple, points_decide, regroups, value_at, values_add }
 import ./survivors
@@ -189,9 +189,9 @@ fn syndromes(shards: [[u8]], present: [u8], offset: Size) -> (u8, u8) {
   prove scaled == scaled_bytes_of(column_at(shards, offset), present, 0)
 
   last = present.size - 1
-  row = interpolation.weights(present[..last], [present[last]])[0]
-  prove row == row_of(present[..last], present[last])
-  (bytes[last] ^ weigh(row, bytes[..last]), scaled[last] ^ weigh(row, scaled[..last]))
+  weights = interpolation.weights(present[..last], [present[last]])[0]
+  prove weights == weights_for(present[..last], present[last])
+  (bytes[last] ^ weigh(weights, bytes[..last]), scaled[last] ^ weigh(weights, scaled[..last]))
 }
 
 fn weigh(weights: [u8], values: [u8]) -> u8 {
@@ -238,7 +238,7 @@ pub fn first_mismatch(
 
   (basis, spares) = (numbers[..layout.data_shards], numbers[layout.data_shards..])
   sources = basis.map(number => shards[number])
-  rows = interpolation.weights(basis, spares)
+  weights = interpolation.weights(basis, spares)
   var expected = List.filled(outputs_per_pass, List.filled(min(tile_size, end - start), u8(0)))
 
   var at = start
@@ -266,7 +266,7 @@ pub fn first_mismatch(
       kernel.combine(
         sources,
         at,
-        rows[first..].first_items(outputs_per_pass),
+        weights[first..].first_items(outputs_per_pass),
         :replace,
         edit expected[0][..size],
         edit expected[1][..size],
@@ -282,14 +282,14 @@ pub fn first_mismatch(
 
         // The kernel has written the bytes that this spare should have.
         prove every k in 0..size {
-          expected[i][k] == weighted_sum(rows[first + i], column_at(sources, at + k))
+          expected[i][k] == weighted_sum(weights[first + i], column_at(sources, at + k))
         }
 
         prove every k in at..at + size {
           is_predicted(column_at(shards, k), basis, spare)
             == (expected[i][k - at] == shards[spare][k])
         } by {
-          sum_predicts(shards, basis, sources, spare, rows[first + i], k)
+          sum_predicts(shards, basis, sources, spare, weights[first + i], k)
         }
 
         size = first_difference(expected[i][..size], shards[spare][at..at + size]) else size

@@ -4,15 +4,15 @@
 
 import ./field
 import ./proofs/field_laws { exp, log }
-import ./proofs/lagrange { is_row, weight_of }
+import ./proofs/lagrange { are_weights, weight_of }
 import ./proofs/polynomials { log_distance }
 
-// Returns a row for each target, with a weight for each source. A polynomial's value at the target
+// Returns a list for each target, with a weight for each source. A polynomial's value at the target
 // is the sum of its values at the sources, each times its weight. The sources must all differ, and
 // none may be a target.
 pub fn weights(sources: [u8], targets: [u8]) -> List<List<u8>> {
   claim result.size == targets.size
-  claim every t, row in result { is_row(row, sources, targets[t]) }
+  claim every t, list in result { are_weights(list, sources, targets[t]) }
 
   denominators = sources.map(source => log_of_differences(sources, source))
   targets.map(target => {
@@ -21,7 +21,7 @@ pub fn weights(sources: [u8], targets: [u8]) -> List<List<u8>> {
   })
 }
 
-// Returns just column j of `weights`, which is much less work.
+// Returns just source j's weight for each target, which is much less work.
 pub fn weights_of_source(sources: [u8], j: Size, targets: [u8]) -> List<u8> {
   require j < sources.size
   claim result.size == targets.size
@@ -33,8 +33,8 @@ pub fn weights_of_source(sources: [u8], j: Size, targets: [u8]) -> List<u8> {
   )
 }
 
-// Lagrange's formula, in logarithms. The numerator is shared by a whole row, so it still has this
-// source's own factor in it.
+// Lagrange's formula, in logarithms. All of a target's weights share the numerator, so it still has
+// this source's own factor in it.
 fn weight(source: u8, target: u8, numerator: Int, denominator: Int) -> u8 {
   claim result == exp(numerator - log(target ^ source) - denominator)
 

@@ -15,9 +15,9 @@ test "any sources give a polynomial's other values" (seed: u32, count: u8) {
   polynomial = List.filled_by(count, _ => u8(rng.below(256)))
   values = sources.map(source => model.evaluate(polynomial, source))
 
-  for t, row in weights(sources, targets) {
+  for t, list in weights(sources, targets) {
     var sum: u8 = 0
-    for j, factor in row { sum ^= model.product(factor, values[j]) }
+    for j, factor in list { sum ^= model.product(factor, values[j]) }
     expect sum == model.evaluate(polynomial, targets[t])
   }
 }

@@ -60,74 +60,75 @@ fn make_products() -> [Products; 256] {
 pub spec fn is_combined(
   sources: [[u8]],
   offset: Int,
-  rows: [List<u8>],
+  weights: [List<u8>],
   mode: Mode,
   i: Int,
   before: [u8],
   after: [u8],
 ) -> Bool {
-  if not (0 <= i < rows.size) { return after == before }
+  if not (0 <= i < weights.size) { return after == before }
   after.size == before.size and every k in 0..after.size {
-    after[k] == stored(mode, before[k], weighted_sum(rows[i], column_at(sources, offset + k)))
+    after[k] == stored(mode, before[k], weighted_sum(weights[i], column_at(sources, offset + k)))
   }
 }
 
-// For each row of weights, writes the weighted sum of the sources to the next of a, b, c and d. The
-// sources are read from `offset` on. Outputs that have no row are left alone.
+// Writes a weighted sum of the sources to each of a, b, c and d in turn. `weights[i][j]` is source
+// j's weight in output i. The sources are read from `offset` on. Outputs that have no weights are
+// left alone.
 //
 // The outputs are separate parameters because a list can't hold slices that are to be edited.
 pub fn combine(
   sources: [[u8]],
   offset: Size,
-  rows: [List<u8>],
+  weights: [List<u8>],
   mode: Mode,
   edit a: [u8],
   edit b: [u8],
   edit c: [u8],
   edit d: [u8],
 ) {
-  require 1 <= rows.size <= outputs_per_pass, sources.size >= 1
-  require rows.all(row => row.size == sources.size)
+  require 1 <= weights.size <= outputs_per_pass, sources.size >= 1
+  require weights.all(list => list.size == sources.size)
   require sources.all(source => offset + a.size <= source.size)
-  require rows.size < 2 or b.size == a.size
-  require rows.size < 3 or c.size == a.size
-  require rows.size < 4 or d.size == a.size
-  claim is_combined(sources, offset, rows, mode, 0, old a, a)
-  claim is_combined(sources, offset, rows, mode, 1, old b, b)
-  claim is_combined(sources, offset, rows, mode, 2, old c, c)
-  claim is_combined(sources, offset, rows, mode, 3, old d, d)
+  require weights.size < 2 or b.size == a.size
+  require weights.size < 3 or c.size == a.size
+  require weights.size < 4 or d.size == a.size
+  claim is_combined(sources, offset, weights, mode, 0, old a, a)
+  claim is_combined(sources, offset, weights, mode, 1, old b, b)
+  claim is_combined(sources, offset, weights, mode, 2, old c, c)
+  claim is_combined(sources, offset, weights, mode, 3, old d, d)
   claim never panics
   claim terminates
 
   for first in 0..sources.size by batch_size {
-    invariant has_sources(sources, offset, rows, mode, first, 0, old a, a)
-    invariant has_sources(sources, offset, rows, mode, first, 1, old b, b)
-    invariant has_sources(sources, offset, rows, mode, first, 2, old c, c)
-    invariant has_sources(sources, offset, rows, mode, first, 3, old d, d)
+    invariant has_sources(sources, offset, weights, mode, first, 0, old a, a)
+    invariant has_sources(sources, offset, weights, mode, first, 1, old b, b)
+    invariant has_sources(sources, offset, weights, mode, first, 2, old c, c)
+    invariant has_sources(sources, offset, weights, mode, first, 3, old d, d)
 
-    spec before = (a, b, c, d)
+    spec was = (a, b, c, d)
     batch = sources[first..].first_items(batch_size)
     how: Mode = if first == 0 { mode } else { :add }
-    match rows.size {
-      1 => combine_batch<1>(batch, offset, rows, first, how, edit a, edit b, edit c, edit d)
-      2 => combine_batch<2>(batch, offset, rows, first, how, edit a, edit b, edit c, edit d)
-      3 => combine_batch<3>(batch, offset, rows, first, how, edit a, edit b, edit c, edit d)
-      else => combine_batch<4>(batch, offset, rows, first, how, edit a, edit b, edit c, edit d)
+    match weights.size {
+      1 => combine_batch<1>(batch, offset, weights, first, how, edit a, edit b, edit c, edit d)
+      2 => combine_batch<2>(batch, offset, weights, first, how, edit a, edit b, edit c, edit d)
+      3 => combine_batch<3>(batch, offset, weights, first, how, edit a, edit b, edit c, edit d)
+      else => combine_batch<4>(batch, offset, weights, first, how, edit a, edit b, edit c, edit d)
     }
 
-    proof one_more_batch(sources, offset, rows, mode, first, batch, a.size, 0, old a, before.0, a)
-    proof one_more_batch(sources, offset, rows, mode, first, batch, a.size, 1, old b, before.1, b)
-    proof one_more_batch(sources, offset, rows, mode, first, batch, a.size, 2, old c, before.2, c)
-    proof one_more_batch(sources, offset, rows, mode, first, batch, a.size, 3, old d, before.3, d)
+    proof one_more_batch(sources, offset, weights, mode, first, batch, a.size, 0, old a, was.0, a)
+    proof one_more_batch(sources, offset, weights, mode, first, batch, a.size, 1, old b, was.1, b)
+    proof one_more_batch(sources, offset, weights, mode, first, batch, a.size, 2, old c, was.2, c)
+    proof one_more_batch(sources, offset, weights, mode, first, batch, a.size, 3, old d, was.3, d)
   }
 }
 
-// There are n rows, and these sources' weights start at `first_column`.
+// Writes n outputs from a batch of the sources, which begins with the one at `first_source`.
 simd fn combine_batch<n>(
   sources: [[u8]],
   offset: Size,
-  rows: [List<u8>],
-  first_column: Size,
+  weights: [List<u8>],
+  first_source: Size,
   mode: Mode,
   edit a: [u8],
   edit b: [u8],
@@ -135,41 +136,42 @@ simd fn combine_batch<n>(
   edit d: [u8],
 ) {
   require sources.size <= batch_size
-  proved require rows.size == n, every row in rows { first_column + sources.size <= row.size }
+  proved require weights.size == n,
+    every list in weights { first_source + sources.size <= list.size }
   proved require n < 2 or b.size == a.size, n < 3 or c.size == a.size, n < 4 or d.size == a.size
-  claim has_batch(sources, offset, rows, first_column, mode, a.size, 0, old a, a)
-  claim has_batch(sources, offset, rows, first_column, mode, a.size, 1, old b, b)
-  claim has_batch(sources, offset, rows, first_column, mode, a.size, 2, old c, c)
-  claim has_batch(sources, offset, rows, first_column, mode, a.size, 3, old d, d)
+  claim has_batch(sources, offset, weights, first_source, mode, a.size, 0, old a, a)
+  claim has_batch(sources, offset, weights, first_source, mode, a.size, 1, old b, b)
+  claim has_batch(sources, offset, weights, first_source, mode, a.size, 2, old c, c)
+  claim has_batch(sources, offset, weights, first_source, mode, a.size, 3, old d, d)
 
   // The inner loop wants each source's weights side by side.
-  var columns = [[u8(0); n]; batch_size]
+  var by_source = [[u8(0); n]; batch_size]
   for j in 0..sources.size {
     invariant every i in 0..j {
-      every row in 0..n { columns[i][row] == rows[row][first_column + i] }
+      every output in 0..n { by_source[i][output] == weights[output][first_source + i] }
     }
 
-    for row in 0..n { columns[j][row] = rows[row][first_column + j] }
+    for output in 0..n { by_source[j][output] = weights[output][first_source + j] }
   }
 
   var at: Size = 0
   while at + block_size <= a.size {
     invariant at <= a.size
-    invariant has_batch(sources, offset, rows, first_column, mode, at, 0, old a, a)
-    invariant has_batch(sources, offset, rows, first_column, mode, at, 1, old b, b)
-    invariant has_batch(sources, offset, rows, first_column, mode, at, 2, old c, c)
-    invariant has_batch(sources, offset, rows, first_column, mode, at, 3, old d, d)
+    invariant has_batch(sources, offset, weights, first_source, mode, at, 0, old a, a)
+    invariant has_batch(sources, offset, weights, first_source, mode, at, 1, old b, b)
+    invariant has_batch(sources, offset, weights, first_source, mode, at, 2, old c, c)
+    invariant has_batch(sources, offset, weights, first_source, mode, at, 3, old d, d)
 
     var sums = [[u8(0); block_size]; n]
     for j, source in sources {
-      invariant every row in 0..n {
+      invariant every output in 0..n {
         every k in 0..block_size {
-          sums[row][k] == batch_sum(sources, rows[row], first_column, offset + at + k, j)
+          sums[output][k] == batch_sum(sources, weights[output], first_source, offset + at + k, j)
         }
       }
 
       source.prefetch(offset + at + prefetch_distance)
-      add_products<n>(edit sums, source[offset + at..offset + at + block_size], columns[j])
+      add_products<n>(edit sums, source[offset + at..offset + at + block_size], by_source[j])
     }
 
     store_all<n>(sums, mode, at, block_size, edit a, edit b, edit c, edit d)
@@ -182,14 +184,14 @@ simd fn combine_batch<n>(
   rest = a.size - at
   var sums = [[u8(0); block_size]; n], padded: Block = [0; block_size]
   for j, source in sources {
-    invariant every row in 0..n {
+    invariant every output in 0..n {
       every k in 0..rest {
-        sums[row][k] == batch_sum(sources, rows[row], first_column, offset + at + k, j)
+        sums[output][k] == batch_sum(sources, weights[output], first_source, offset + at + k, j)
       }
     }
 
     padded[..rest].copy_from(source[offset + at..offset + a.size])
-    add_products<n>(edit sums, padded, columns[j])
+    add_products<n>(edit sums, padded, by_source[j])
   }
 
   store_all<n>(sums, mode, at, rest, edit a, edit b, edit c, edit d)
@@ -197,9 +199,9 @@ simd fn combine_batch<n>(
 
 inline fn add_products<n>(edit sums: [Block; n], bytes: [u8], weights: [u8; n]) {
   require bytes.size == block_size
-  claim every row in 0..n {
+  claim every output in 0..n {
     every k in 0..block_size {
-      sums[row][k] == (old sums)[row][k] ^ times(weights[row], bytes[k])
+      sums[output][k] == (old sums)[output][k] ^ times(weights[output], bytes[k])
     }
   }
 
@@ -210,26 +212,30 @@ inline fn add_products<n>(edit sums: [Block; n], bytes: [u8], weights: [u8; n]) 
     highs[k] = bytes[k] >> 4
   }
 
-  for row in 0..n {
-    invariant every r in 0..n {
+  for output in 0..n {
+    invariant every other in 0..n {
       every k in 0..block_size {
-        sums[r][k]
-          == if r < row { (old sums)[r][k] ^ times(weights[r], bytes[k]) } else { (old sums)[r][k] }
+        sums[other][k]
+          == if other < output {
+            (old sums)[other][k] ^ times(weights[other], bytes[k])
+          } else {
+            (old sums)[other][k]
+          }
       }
     }
 
     spec before = sums
-    low = products[weights[row]].low
-    high = products[weights[row]].high
+    low = products[weights[output]].low
+    high = products[weights[output]].high
     for k in 0..block_size {
       invariant every i in 0..k {
-        sums[row][i] == before[row][i] ^ times(weights[row], bytes[i])
+        sums[output][i] == before[output][i] ^ times(weights[output], bytes[i])
       }
 
-      invariant every i in k..block_size { sums[row][i] == before[row][i] }
+      invariant every i in k..block_size { sums[output][i] == before[output][i] }
 
-      proof lookup_multiplies(weights[row], bytes[k])
-      sums[row][k] ^= low[lows[k] & 15] ^ high[highs[k] & 15]
+      proof lookup_multiplies(weights[output], bytes[k])
+      sums[output][k] ^= low[lows[k] & 15] ^ high[highs[k] & 15]
     }
   }
 }
@@ -249,12 +255,12 @@ inline fn store_all<n>(
   claim has_block(sums, mode, at, count, 2, old c, c)
   claim has_block(sums, mode, at, count, 3, old d, d)
 
-  for row in 0..n {
-    match row {
-      0 => store(sums[row], mode, edit a[at..at + count])
-      1 => store(sums[row], mode, edit b[at..at + count])
-      2 => store(sums[row], mode, edit c[at..at + count])
-      else => store(sums[row], mode, edit d[at..at + count])
+  for output in 0..n {
+    match output {
+      0 => store(sums[output], mode, edit a[at..at + count])
+      1 => store(sums[output], mode, edit b[at..at + count])
+      2 => store(sums[output], mode, edit c[at..at + count])
+      else => store(sums[output], mode, edit d[at..at + count])
     }
   }
 }

@@ -1,17 +1,17 @@
 import random
 import ./model { random_bytes }
 
-fn plain_combine(sources: [[u8]], offset: Size, row: [u8], mode: Mode, edit out: [u8]) {
+fn plain_combine(sources: [[u8]], offset: Size, weights: [u8], mode: Mode, edit out: [u8]) {
   for at in 0..out.size {
     if mode is :replace { out[at] = 0 }
-    for j, source in sources { out[at] ^= model.product(row[j], source[offset + at]) }
+    for j, source in sources { out[at] ^= model.product(weights[j], source[offset + at]) }
   }
 }
 
 fn agrees_with_plain(
   seed: Int,
   source_count: Size,
-  row_count: Size,
+  output_count: Size,
   offset: Size,
   size: Size,
   mode: Mode,
@@ -19,11 +19,11 @@ fn agrees_with_plain(
   var rng = random.new(seed)
   shards = List.filled_by(source_count, _ => random_bytes(edit rng, offset + size))
   sources = shards.map(shard => shard[..])
-  rows = List.filled_by(row_count, _ => random_bytes(edit rng, source_count))
+  weights = List.filled_by(output_count, _ => random_bytes(edit rng, source_count))
   var out = List.filled_by(4, _ => random_bytes(edit rng, size)), expected = copy out
 
-  for i, row in rows { plain_combine(sources, offset, row, mode, edit expected[i]) }
-  combine(sources, offset, rows, mode, edit out[0], edit out[1], edit out[2], edit out[3])
+  for i, list in weights { plain_combine(sources, offset, list, mode, edit expected[i]) }
+  combine(sources, offset, weights, mode, edit out[0], edit out[1], edit out[2], edit out[3])
   out == expected
 }
 
@@ -36,8 +36,8 @@ test "sources around the end of a batch, and the most there can be" {
   expect agrees_with_plain(2, each(15, 16, 17, 33, 256), 4, 0, 65, each(Mode.all))
 }
 
-test "any shape" (seed: u32, sources: u8, rows: u8, offset: u8, size: u8, mode: Mode) {
-  expect agrees_with_plain(seed, 1 + sources % 40, 1 + rows % 4, offset, size, mode)
+test "any shape" (seed: u32, sources: u8, outputs: u8, offset: u8, size: u8, mode: Mode) {
+  expect agrees_with_plain(seed, 1 + sources % 40, 1 + outputs % 4, offset, size, mode)
 }
 
 test "every weight times every byte" {

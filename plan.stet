@@ -6,7 +6,7 @@ import ./interpolation
 import ./kernel { Mode, outputs_per_pass }
 import ./layout { Layout, positions }
 import ./problem { Problem }
-import ./proofs/lagrange { is_row, weight_of }
+import ./proofs/lagrange { are_weights, weight_of }
 import ./survivors
 
 // About how many bytes of the sources stay in a core's cache from one pass to the next.
@@ -17,8 +17,8 @@ const page_size = 4096
 pub data Plan {
   sources: List<Size>,
   targets: List<Size>,
-  // A row for each target, with a weight for each source.
-  rows: List<List<u8>>,
+  // A list for each target, with a weight for each source.
+  weights: List<List<u8>>,
   mode: Mode,
   // The size of each source and target.
   size: Size,
@@ -29,8 +29,8 @@ pub data Plan {
 // What the Go package's loop takes for granted of a plan for these buffers.
 pub spec fn Plan.fits(self, spans: [Span]) -> Bool {
   @tile_size > 0
-    and @rows.size == @targets.size
-    and (every row in @rows { row.size == @sources.size and row.size > 0 })
+    and @weights.size == @targets.size
+    and (every list in @weights { list.size == @sources.size and list.size > 0 })
     and (every at in @sources + @targets { at < spans.size and spans[at].size == @size })
     // Each target is written once, and writing it changes nothing that's still to be read.
     and @targets.all_distinct(at => at)
@@ -42,8 +42,8 @@ pub spec fn Plan.interpolates(self, known: [u8]) -> Bool {
   @mode is :replace
     and @sources.size == known.size
     and (every j, number in known { @sources[j] == number })
-    and @rows.size == @targets.size
-    and every t, at in @targets { at < 256 and is_row(@rows[t], known, u8(at)) }
+    and @weights.size == @targets.size
+    and every t, at in @targets { at < 256 and are_weights(@weights[t], known, u8(at)) }
 }
 
 // The plan adds the change in one data shard to each parity shard. Its buffers are the old bytes,
@@ -53,11 +53,11 @@ pub spec fn Plan.updates(self, layout: Layout, shard: Int) -> Bool {
     and @sources == [0, 1]
     and @targets == range_list(2, 2 + layout.parity_shards)
     and @tile_size > 0
-    and @rows.size == layout.parity_shards
+    and @weights.size == layout.parity_shards
     and 0 <= shard < layout.data_shards
-    and every t, row in @rows {
+    and every t, list in @weights {
       weight = weight_of(layout.data_numbers(), u8(shard), u8(layout.data_shards + t))
-      row == [weight, weight]
+      list == [weight, weight]
     }
 }
 
@@ -164,9 +164,9 @@ pub fn updating(layout: Layout, shard: Size, size: Size) -> Plan {
   targets = List.filled_by(layout.parity_shards, i => Size(2 + i))
 
   // Adding the old bytes' share a second time takes it out.
-  weights = interpolation.weights_of_source(layout.data_numbers(), shard, layout.parity_numbers())
-  rows: List<List<u8>> = weights.map(weight => [weight, weight])
-  Plan { sources, targets, rows, mode: :add, size, tile_size: tile_size(sources.size) }
+  shares = interpolation.weights_of_source(layout.data_numbers(), shard, layout.parity_numbers())
+  weights: List<List<u8>> = shares.map(share => [share, share])
+  Plan { sources, targets, weights, mode: :add, size, tile_size: tile_size(sources.size) }
 }
 
 // Plans to work out the `unknown` shards from the `known` ones.
@@ -175,8 +175,8 @@ pub fn interpolating(shards: [Span], known: [u8], unknown: [u8]) -> Plan fails P
 
   (sources, targets) = (positions(known), positions(unknown))
   size = buffers.common_size(shards, sources + targets)
-  rows = interpolation.weights(known, unknown)
-  Plan { sources, targets, rows, mode: :replace, size, tile_size: tile_size(known.size) }
+  weights = interpolation.weights(known, unknown)
+  Plan { sources, targets, weights, mode: :replace, size, tile_size: tile_size(known.size) }
 }
 
 fn tile_size(source_count: Size) -> Size { (cache_size / max(source_count, 1)).round_up(page_size) }
@@ -194,13 +194,13 @@ export fn Plan.run(
   edit c: [u8],
   edit d: [u8],
 ) {
-  require first_target < @rows.size
+  require first_target < @weights.size
 
   // So running out of memory can't leave the targets half written.
   claim never allocates
 
-  rows = @rows[first_target..].first_items(outputs_per_pass)
+  weights = @weights[first_target..].first_items(outputs_per_pass)
 
   // allow(slow-guard): it checks the size of each source that the host passed, once for a tile.
-  kernel.combine(sources, offset, rows, @mode, edit a, edit b, edit c, edit d)
+  kernel.combine(sources, offset, weights, @mode, edit a, edit b, edit c, edit d)
 }

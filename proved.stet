@@ -23,8 +23,8 @@ import ./writes { Deciders, Write, decide }
 
 // The byte that running a plan writes to its target t, as `run_writes_the_plan` proves.
 pub spec fn written(job: Plan, column: [u8], t: Int) -> u8 {
-  if not (0 <= t < job.rows.size and t < job.targets.size) { return 0 }
-  sum = weighted_sum(job.rows[t], picked(column, job.sources))
+  if not (0 <= t < job.weights.size and t < job.targets.size) { return 0 }
+  sum = weighted_sum(job.weights[t], picked(column, job.sources))
   match job.mode {
     :replace => sum
     :add => byte_at(column, job.targets[t]) ^ sum
@@ -142,7 +142,7 @@ pub proof fn encoding_follows_a_polynomial(layout: Layout, encoded: [Span], colu
         passes_through(points, values, i)
       } else {
         prove encoding.targets[i - layout.data_shards] == i
-        sum_is_value(points, values, u8(i), encoding.rows[i - layout.data_shards])
+        sum_is_value(points, values, u8(i), encoding.weights[i - layout.data_shards])
       }
     }
   }
@@ -174,10 +174,11 @@ pub proof fn rebuild_restores_every_byte(
     p = through(layout.data_numbers(), original[..layout.data_shards])
     if survivors.choose(layout, missing, costs) returns chosen {
       prove every t, target in rebuilding.targets {
-        weighted_sum(rebuilding.rows[t], picked(original, rebuilding.sources)) == original[target]
+        weighted_sum(rebuilding.weights[t], picked(original, rebuilding.sources))
+          == original[target]
       } by {
         prove missing.has(target)
-        recovers(p, chosen, picked(original, rebuilding.sources), u8(target), rebuilding.rows[t])
+        recovers(p, chosen, picked(original, rebuilding.sources), u8(target), rebuilding.weights[t])
       }
     }
   }
@@ -227,16 +228,16 @@ proof fn updating_equals_encoding(
   if Plan.encode(layout, encoded) returns encoding and is_encoded(encoding, column) {
     values = column[..layout.data_shards]
     parts = [column[shard], byte] + column[layout.data_shards..]
-    weight = encoding.rows[t][shard]
+    weight = encoding.weights[t][shard]
     prove picked(column, encoding.sources) == values
     prove picked(column.with_item_at(shard, byte), encoding.sources)
       == values.with_item_at(shard, byte)
     prove picked(parts, updating.sources) == [column[shard], byte]
-    prove updating.rows[t] == [weight, weight]
+    prove updating.weights[t] == [weight, weight]
     prove encoding.targets[t] == layout.data_shards + t
-    prove byte_at(parts, updating.targets[t]) == weighted_sum(encoding.rows[t], values)
+    prove byte_at(parts, updating.targets[t]) == weighted_sum(encoding.weights[t], values)
     sum_of_two(weight, column[shard], byte)
-    one_term_changes(encoding.rows[t], values, shard, byte)
+    one_term_changes(encoding.weights[t], values, shard, byte)
   }
 }
 
@@ -890,7 +891,7 @@ proof fn filling_in_follows(layout: Layout, kept: [u8], job: Plan?, column: [u8]
     byte_after(job, column, shard) == value_at(p, shard)
   } by {
     if job is some(it) and it.targets.find(shard) is some(t) {
-      recovers(p, kept[..layout.data_shards], picked(column, it.sources), shard, it.rows[t])
+      recovers(p, kept[..layout.data_shards], picked(column, it.sources), shard, it.weights[t])
     }
   }
 }

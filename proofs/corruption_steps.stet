@@ -19,16 +19,25 @@ spec fn spares_match(
 }
 
 // The kernel's output for a spare is right just where that spare has the byte that it should.
-proof fn sum_predicts(shards: [[u8]], basis: [u8], sources: [[u8]], spare: u8, row: [u8], at: Int) {
-  require basis.all_distinct(number => number), not basis.has(spare), is_row(row, basis, spare)
+proof fn sum_predicts(
+  shards: [[u8]],
+  basis: [u8],
+  sources: [[u8]],
+  spare: u8,
+  weights: [u8],
+  at: Int,
+) {
+  require basis.all_distinct(number => number),
+    not basis.has(spare),
+    are_weights(weights, basis, spare)
   require spare < shards.size, sources.size == basis.size
   require every j, number in basis { number < shards.size and sources[j] == shards[number] }
   claim is_predicted(column_at(shards, at), basis, spare)
-    == (weighted_sum(row, column_at(sources, at)) == byte_at(shards[spare], at))
+    == (weighted_sum(weights, column_at(sources, at)) == byte_at(shards[spare], at))
 
   prove column_at(sources, at) == bytes_of(column_at(shards, at), basis)
 
-  sum_is_value(basis, column_at(sources, at), spare, row)
+  sum_is_value(basis, column_at(sources, at), spare, weights)
 }
 
 // Leaving out one shard leaves each of the others, once.
@@ -120,10 +129,10 @@ proof fn basis_is_predicted(column: [u8], basis: [u8]) {
 spec fn syndrome(numbers: [u8], values: [u8]) -> u8 {
   last = numbers.size - 1
   if last < 0 or values.size != numbers.size { return 0 }
-  values[last] ^ weighted_sum(row_of(numbers[..last], numbers[last]), values[..last])
+  values[last] ^ weighted_sum(weights_for(numbers[..last], numbers[last]), values[..last])
 }
 
-spec fn row_of(sources: [u8], target: u8) -> [u8] {
+spec fn weights_for(sources: [u8], target: u8) -> [u8] {
   sources.map(source => weight_of(sources, source, target))
 }
 
@@ -159,13 +168,15 @@ proof fn syndromes_name_the_culprit(layout: Layout, column: [u8], numbers: [u8],
     }
 
     last = numbers.size - 1
-    row = row_of(numbers[..last], numbers[last])
-    recovers(q, numbers[..last], values[..last], numbers[last], row)
-    scaling_distributes(row, column, numbers, culprit, last)
+    weights = weights_for(numbers[..last], numbers[last])
+    recovers(q, numbers[..last], values[..last], numbers[last], weights)
+    scaling_distributes(weights, column, numbers, culprit, last)
     (byte, sum) =
-      (byte_at(column, numbers[last]), weighted_sum(row, bytes_of(column, numbers)[..last]))
-    (own, others) =
-      (times(numbers[last], byte), weighted_sum(row, scaled_bytes_of(column, numbers, 0)[..last]))
+      (byte_at(column, numbers[last]), weighted_sum(weights, bytes_of(column, numbers)[..last]))
+    (own, others) = (
+      times(numbers[last], byte),
+      weighted_sum(weights, scaled_bytes_of(column, numbers, 0)[..last]),
+    )
     distributes(numbers[last], culprit, byte)
     prove own ^ times(culprit, byte) == others ^ times(culprit, sum)
     distributes(byte, sum, culprit)
@@ -191,7 +202,7 @@ proof fn one_wrong_byte_shows(layout: Layout, column: [u8], numbers: [u8], culpr
     agreeing_shards_lie_on_it(layout, column, others)
     basis_is_predicted(column, basis)
     prove bytes_of(column, numbers)[..last] == bytes_of(column, basis)
-    sum_is_value(basis, bytes_of(column, basis), numbers[last], row_of(basis, numbers[last]))
+    sum_is_value(basis, bytes_of(column, basis), numbers[last], weights_for(basis, numbers[last]))
     prove every number in numbers { byte_at(column, number) == value_at(q, number) }
     points_decide(p, q, others, culprit)
     agrees_if_right(layout, column, numbers, p)
@@ -218,30 +229,30 @@ proof fn changes_sides(a: u8, b: u8, c: u8, d: u8) {
   claim (a ^ b == c ^ d) == (a ^ c == b ^ d) by bits
 }
 
-proof fn scaling_distributes(row: [u8], column: [u8], numbers: [u8], root: u8, count: Int) {
-  require 0 <= count <= numbers.size, count <= row.size
-  claim weighted_sum(row, scaled_bytes_of(column, numbers, root)[..count])
-    == weighted_sum(row, scaled_bytes_of(column, numbers, 0)[..count])
-      ^ times(root, weighted_sum(row, bytes_of(column, numbers)[..count]))
+proof fn scaling_distributes(weights: [u8], column: [u8], numbers: [u8], root: u8, count: Int) {
+  require 0 <= count <= numbers.size, count <= weights.size
+  claim weighted_sum(weights, scaled_bytes_of(column, numbers, root)[..count])
+    == weighted_sum(weights, scaled_bytes_of(column, numbers, 0)[..count])
+      ^ times(root, weighted_sum(weights, bytes_of(column, numbers)[..count]))
   decreases count
 
   if count > 0 {
     j = count - 1
     (number, byte) = (numbers[j], byte_at(column, numbers[j]))
     (plain, scaled) = (
-      weighted_sum(row, bytes_of(column, numbers)[..j]),
-      weighted_sum(row, scaled_bytes_of(column, numbers, 0)[..j]),
+      weighted_sum(weights, bytes_of(column, numbers)[..j]),
+      weighted_sum(weights, scaled_bytes_of(column, numbers, 0)[..j]),
     )
-    scaling_distributes(row, column, numbers, root, j)
+    scaling_distributes(weights, column, numbers, root, j)
     distributes(number, root, byte)
-    distributes(times(number, byte), times(root, byte), row[j])
-    distributes(plain, times(row[j], byte), root)
-    swaps(row[j], root, byte)
+    distributes(times(number, byte), times(root, byte), weights[j])
+    distributes(plain, times(weights[j], byte), root)
+    swaps(weights[j], root, byte)
     regroups(
       scaled,
       times(root, plain),
-      times(row[j], times(number, byte)),
-      times(root, times(row[j], byte)),
+      times(weights[j], times(number, byte)),
+      times(root, times(weights[j], byte)),
     )
   }
 }

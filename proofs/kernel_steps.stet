@@ -26,38 +26,39 @@ fn check_lookups() -> Bool {
   true
 }
 
-// The sum for one row and offset, over the first `count` sources of a batch.
-spec fn batch_sum(batch: [[u8]], row: [u8], first_column: Int, at: Int, count: Int) -> u8 {
+// The sum for one output and offset, over the first `count` sources of a batch.
+spec fn batch_sum(batch: [[u8]], weights: [u8], first_source: Int, at: Int, count: Int) -> u8 {
   decreases count
 
   if not (0 < count <= batch.size) { return 0 }
-  batch_sum(batch, row, first_column, at, count - 1)
-    ^ times(byte_at(row, first_column + count - 1), byte_at(batch[count - 1], at))
+  batch_sum(batch, weights, first_source, at, count - 1)
+    ^ times(byte_at(weights, first_source + count - 1), byte_at(batch[count - 1], at))
 }
 
 // A batch's sum carries on from the sum of the sources before it.
 proof fn batch_carries_on(
   sources: [[u8]],
   batch: [[u8]],
-  row: [u8],
+  weights: [u8],
   first: Int,
   at: Int,
   count: Int,
 ) {
   require 0 <= first, 0 <= count <= batch.size, first + batch.size <= sources.size
-  require row.size == sources.size, batch == sources[first..first + batch.size]
-  claim weighted_sum(row, column_at(sources, at)[..first + count])
-    == weighted_sum(row, column_at(sources, at)[..first]) ^ batch_sum(batch, row, first, at, count)
+  require weights.size == sources.size, batch == sources[first..first + batch.size]
+  claim weighted_sum(weights, column_at(sources, at)[..first + count])
+    == weighted_sum(weights, column_at(sources, at)[..first])
+      ^ batch_sum(batch, weights, first, at, count)
   decreases count
 
   if count > 0 {
     column = column_at(sources, at)
     last = first + count - 1
-    batch_carries_on(sources, batch, row, first, at, count - 1)
+    batch_carries_on(sources, batch, weights, first, at, count - 1)
     associates(
-      weighted_sum(row, column[..first]),
-      batch_sum(batch, row, first, at, count - 1),
-      times(row[last], column[last]),
+      weighted_sum(weights, column[..first]),
+      batch_sum(batch, weights, first, at, count - 1),
+      times(weights[last], column[last]),
     )
   }
 }
@@ -88,8 +89,8 @@ spec fn has_block(
 spec fn has_batch(
   batch: [[u8]],
   offset: Int,
-  rows: [List<u8>],
-  first_column: Int,
+  weights: [List<u8>],
+  first_source: Int,
   mode: Mode,
   end: Int,
   i: Int,
@@ -98,8 +99,8 @@ spec fn has_batch(
 ) -> Bool {
   after.size == before.size and every k in 0..after.size {
     after[k]
-      == if 0 <= i < rows.size and k < end {
-        stored(mode, before[k], batch_sum(batch, rows[i], first_column, offset + k, batch.size))
+      == if 0 <= i < weights.size and k < end {
+        stored(mode, before[k], batch_sum(batch, weights[i], first_source, offset + k, batch.size))
       } else {
         before[k]
       }
@@ -110,7 +111,7 @@ spec fn has_batch(
 spec fn has_sources(
   sources: [[u8]],
   offset: Int,
-  rows: [List<u8>],
+  weights: [List<u8>],
   mode: Mode,
   count: Int,
   i: Int,
@@ -119,8 +120,8 @@ spec fn has_sources(
 ) -> Bool {
   after.size == before.size and every k in 0..after.size {
     after[k]
-      == if 0 <= i < rows.size and 0 < count <= sources.size {
-        stored(mode, before[k], weighted_sum(rows[i], column_at(sources, offset + k)[..count]))
+      == if 0 <= i < weights.size and 0 < count <= sources.size {
+        stored(mode, before[k], weighted_sum(weights[i], column_at(sources, offset + k)[..count]))
       } else {
         before[k]
       }
@@ -131,7 +132,7 @@ spec fn has_sources(
 proof fn one_more_batch(
   sources: [[u8]],
   offset: Int,
-  rows: [List<u8>],
+  weights: [List<u8>],
   mode: Mode,
   first: Int,
   batch: [[u8]],
@@ -143,13 +144,13 @@ proof fn one_more_batch(
 ) {
   require 0 <= first, batch.size > 0, first + batch.size <= sources.size
   require batch == sources[first..first + batch.size],
-    every row in rows { row.size == sources.size }
-  require i >= rows.size or start.size == size
-  require has_sources(sources, offset, rows, mode, first, i, start, before)
+    every list in weights { list.size == sources.size }
+  require i >= weights.size or start.size == size
+  require has_sources(sources, offset, weights, mode, first, i, start, before)
   require has_batch(
     batch,
     offset,
-    rows,
+    weights,
     first,
     if first == 0 { mode } else { :add },
     size,
@@ -157,21 +158,21 @@ proof fn one_more_batch(
     before,
     after,
   )
-  claim has_sources(sources, offset, rows, mode, first + batch.size, i, start, after)
+  claim has_sources(sources, offset, weights, mode, first + batch.size, i, start, after)
 
-  if 0 <= i < rows.size {
+  if 0 <= i < weights.size {
     prove every k in 0..size {
       after[k] == stored(
         mode,
         start[k],
-        weighted_sum(rows[i], column_at(sources, offset + k)[..first + batch.size]),
+        weighted_sum(weights[i], column_at(sources, offset + k)[..first + batch.size]),
       )
     } by {
-      batch_carries_on(sources, batch, rows[i], first, offset + k, batch.size)
+      batch_carries_on(sources, batch, weights[i], first, offset + k, batch.size)
       associates(
         start[k],
-        weighted_sum(rows[i], column_at(sources, offset + k)[..first]),
-        batch_sum(batch, rows[i], first, offset + k, batch.size),
+        weighted_sum(weights[i], column_at(sources, offset + k)[..first]),
+        batch_sum(batch, weights[i], first, offset + k, batch.size),
       )
     }
   }

@@ -20,7 +20,7 @@ pub spec fn weight_of(sources: [u8], source: u8, target: u8) -> u8 {
   exp(log_distance(sources, target) - log(target ^ source) - log_distance(sources, source))
 }
 
-pub spec fn is_row(weights: [u8], sources: [u8], target: u8) -> Bool {
+pub spec fn are_weights(weights: [u8], sources: [u8], target: u8) -> Bool {
   weights.size == sources.size
     and every j in 0..sources.size { weights[j] == weight_of(sources, sources[j], target) }
 }
@@ -76,7 +76,7 @@ pub proof fn passes_through(sources: [u8], values: [u8], i: Int) {
 
 pub proof fn sum_is_value(sources: [u8], values: [u8], target: u8, weights: [u8]) {
   require values.size <= sources.size, sources.all_distinct(source => source)
-  require not sources.has(target), is_row(weights, sources, target)
+  require not sources.has(target), are_weights(weights, sources, target)
   claim weighted_sum(weights, values) == value_at(through(sources, values), target)
 
   last = values.size - 1
@@ -92,7 +92,7 @@ pub proof fn recovers(p: [u8], sources: [u8], values: [u8], target: u8, weights:
   require p.size <= sources.size, values.size == sources.size
   require sources.all_distinct(source => source), not sources.has(target)
   require every j in 0..sources.size { values[j] == value_at(p, sources[j]) }
-  require is_row(weights, sources, target)
+  require are_weights(weights, sources, target)
   claim weighted_sum(weights, values) == value_at(p, target)
 
   q = through(sources, values)
