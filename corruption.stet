@@ -15,9 +15,9 @@ import ./proofs/lagrange {
 import ./proofs/polynomials { add_multiple, points_decide, regroups, value_at, values_add }
 import ./survivors
 
-// The most bytes of each spare shard that are worked out at a time. The scratch space stays in
-// cache.
-const tile_size = 4096
+// A search for a mismatch works out the spare shards' bytes a window of offsets at a time. One of
+// this size keeps the scratch space in cache.
+const max_window_size = 4096
 
 pub type Verdict =
   | consistent
@@ -223,7 +223,7 @@ pub fn first_mismatch(
   numbers: [u8],
   start: Size,
   end: Size,
-  first_size: Int = tile_size,
+  first_size: Int = max_window_size,
 ) -> Size? {
   proved require numbers.size >= layout.data_shards,
     are_readable(shards, numbers, end),
@@ -239,30 +239,31 @@ pub fn first_mismatch(
   (basis, spares) = (numbers[..layout.data_shards], numbers[layout.data_shards..])
   sources = basis.map(number => shards[number])
   weights = interpolation.weights(basis, spares)
-  var expected = List.filled(outputs_per_pass, List.filled(min(tile_size, end - start), u8(0)))
+  var expected =
+    List.filled(outputs_per_pass, List.filled(min(max_window_size, end - start), u8(0)))
 
   var at = start
   while at < end {
-    invariant every tile in expected { tile.size == min(tile_size, end - start) }
+    invariant every window in expected { window.size == min(max_window_size, end - start) }
     invariant start <= at <= end and spares_match(shards, basis, spares, spares.size, start, at)
     decreases end - at
 
-    // A tile ends where one of the kernel's blocks does, so that the next is aligned.
-    ahead = max(first_size, at - start).clamp(block_size, tile_size)
+    // A window ends where one of the kernel's blocks does, so that the next is aligned.
+    ahead = max(first_size, at - start).clamp(block_size, max_window_size)
     whole = min(ahead - (at + ahead) % block_size, end - at)
 
-    // Each mismatch cuts the tile short, so the later spares are only compared before it.
+    // Each mismatch cuts the window short, so the later spares are only compared before it.
     var size = whole
     for first in 0..spares.size by outputs_per_pass {
-      invariant every tile in expected { tile.size == min(tile_size, end - start) }
+      invariant every window in expected { window.size == min(max_window_size, end - start) }
       invariant 0 <= size <= whole and spares_match(shards, basis, spares, first, at, at + size)
 
-      // If the tile has been cut short, it ends at a mismatch.
+      // If the window has been cut short, it ends at a mismatch.
       invariant size == whole or not agree_in(layout, column_at(shards, at + size), numbers)
 
       if size == 0 { return at }
 
-      // allow(slow-guard): it checks the size of each source once for a tile.
+      // allow(slow-guard): it checks the size of each source once for a window.
       kernel.combine(
         sources,
         at,
@@ -308,6 +309,6 @@ fn first_difference(a: [u8], b: [u8]) -> Size? {
   claim if result is some(at) { at < a.size and a[at] != b[at] } else { a == b }
   claim every at in 0..(result else a.size) { a[at] == b[at] }
 
-  // Nearly every tile matches, and comparing it whole is the fastest way to see that.
+  // Nearly every window matches, and comparing it whole is the fastest way to see that.
   if a == b { none } else { a.common_prefix(b).size }
 }

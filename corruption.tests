@@ -36,10 +36,10 @@ test "with one spare, damage is noticed and no shard is blamed" {
   expect verdict(3, stripe, [4]) == :inconsistent
 }
 
-test "a second corrupt shard in another tile is noticed" {
-  var stripe = random_stripe(4, 2, 4, tile_size + 1)
+test "a second corrupt shard in another window is noticed" {
+  var stripe = random_stripe(4, 2, 4, max_window_size + 1)
   stripe[0][0] ^= 1
-  stripe[each(1..4)][tile_size] ^= 1
+  stripe[each(1..4)][max_window_size] ^= 1
   expect verdict(2, stripe, []) == :inconsistent
 }
 
@@ -58,10 +58,10 @@ test "the first mismatch is found when each spare goes wrong earlier than the la
   expect first_mismatch(layout, stripe.map(shard => shard[..]), layout.numbers(), 0, 100) == 10
 }
 
-test "a mismatch is found at any offset, however the search is cut into tiles" {
+test "a mismatch is found at any offset, however the search is cut into windows" {
   layout = Layout.new(1, 1)
   (start, first_size) = (each(0, 1, 64), each(1, 100, 512, Int.max_value()))
-  var stripe = List.filled(2, List.filled(2 * tile_size + 200, u8(7)))
+  var stripe = List.filled(2, List.filled(2 * max_window_size + 200, u8(7)))
   size = stripe[0].size
   for at in 0..size {
     stripe[1][at] ^= 1

@@ -166,7 +166,7 @@ pub fn updating(layout: Layout, shard: Size, size: Size) -> Plan {
   // Adding the old bytes' share a second time takes it out.
   shares = interpolation.weights_of_source(layout.data_numbers(), shard, layout.parity_numbers())
   weights: List<List<u8>> = shares.map(share => [share, share])
-  Plan { sources, targets, weights, mode: :add, size, tile_size: tile_size(sources.size) }
+  Plan { sources, targets, weights, mode: :add, size, tile_size: tile_size_for(sources.size) }
 }
 
 // Plans to work out the `unknown` shards from the `known` ones.
@@ -176,10 +176,12 @@ pub fn interpolating(shards: [Span], known: [u8], unknown: [u8]) -> Plan fails P
   (sources, targets) = (positions(known), positions(unknown))
   size = buffers.common_size(shards, sources + targets)
   weights = interpolation.weights(known, unknown)
-  Plan { sources, targets, weights, mode: :replace, size, tile_size: tile_size(known.size) }
+  Plan { sources, targets, weights, mode: :replace, size, tile_size: tile_size_for(known.size) }
 }
 
-fn tile_size(source_count: Size) -> Size { (cache_size / max(source_count, 1)).round_up(page_size) }
+fn tile_size_for(source_count: Size) -> Size {
+  (cache_size / max(source_count, 1)).round_up(page_size)
+}
 
 // Writes a part of up to four targets, starting with `targets[first_target]`. `sources` are the
 // plan's sources, whole and in order. a, b, c and d are the targets' bytes from `offset` on, and

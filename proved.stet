@@ -14,7 +14,7 @@ import ./proofs/lagrange {
   one_term_changes, passes_through, recovers, sum_is_value, sum_of_two, through, weighted_sum,
 }
 import ./proofs/polynomials { value_at }
-import ./queue { Update, is_planned, plan_queue }
+import ./queue { Update, are_updates_for, plan_queue }
 import ./repair { Damaged, Mending, fills_in, kept_shards_agree, plan_repair, present_are_not_lost }
 import ./sectors { Grid, Run, present_in, rows_cover_the_bytes }
 import ./stretches { Stretch, each_is_found, lookup }
@@ -338,7 +338,7 @@ proof fn each_shard_keeps_it_encoded(
 ) {
   require column.size == layout.total(), lists.size <= layout.data_shards, at < size
   require queued.was_read_from(column, at)
-  require every shard, list in lists { is_planned(list, layout, queued.writes, shard, size) }
+  require every shard, list in lists { are_updates_for(list, layout, queued.writes, shard, size) }
   claim if Plan.encode(layout, encoded) returns encoding and is_encoded(encoding, column) {
     is_encoded(encoding, queued.flushed(layout, lists, at, column))
   }
@@ -377,7 +377,7 @@ proof fn update_is_found(
   size: Size,
   at: Size,
 ) {
-  require is_planned(list, layout, writes, shard, size), at < size
+  require are_updates_for(list, layout, writes, shard, size), at < size
   claim match lookup(list, at) {
     none => decide(none, writes, shard, at)
     some(it) => decide(some(it.deciders), writes, shard, at) and it.plan.updates(layout, shard)

@@ -14,7 +14,7 @@ import ./writes { Deciders, Write, decide }
 pub data Update { deciders: Deciders, plan: Plan }
 
 // The list has one update for each byte of this shard that a write covers, and none for any other.
-pub spec fn is_planned(
+pub spec fn are_updates_for(
   list: [Stretch<Update>],
   layout: Layout,
   queue: [Write],
@@ -53,7 +53,7 @@ export fn plan_queue(layout: Layout, queue: [Write], parity: [Span]) -> List<Lis
 
   claim if succeeds {
     result.size == layout.data_shards
-      and every shard, list in result { is_planned(list, layout, queue, shard, parity_size) }
+      and every shard, list in result { are_updates_for(list, layout, queue, shard, parity_size) }
   }
 
   claim never panics
@@ -84,7 +84,7 @@ fn buffers_of(queue: [Write], parity: [Span]) -> List<Span> {
 fn updates(layout: Layout, queue: [Write], shard: Size, size: Size) -> List<Stretch<Update>> {
   proved require shard < layout.data_shards, layout.parity_shards > 0
   proved require every write in queue { write.is_valid(layout, size) }
-  claim is_planned(result, layout, queue, shard, size)
+  claim are_updates_for(result, layout, queue, shard, size)
   claim never panics
   claim terminates
 

@@ -11,7 +11,7 @@ import ./layout { Layout, positions }
 import ./plan { Plan }
 import ./problem { Problem }
 import ./rows { Finding, is_judged }
-import ./sectors { Grid, Run, is_lost, present_in }
+import ./sectors { Band, Grid, Run, is_lost, present_in }
 import ./stretches {
   Stretch, are_joined, are_ordered, each_is_found, end_of, every_later_is_none, lookup,
 }
@@ -201,7 +201,7 @@ fn steps(
   claim succeeds
     and every step in result { step.value.size == grid.size and step.value.fits(spans) }
   claim succeeds and every at in 0..grid.size {
-    is_planned(layout, lookup(findings, grid.row_of(at)), lookup(result, at))
+    suits_finding(layout, lookup(findings, grid.row_of(at)), lookup(result, at))
   }
 
   claim never panics
@@ -213,7 +213,7 @@ fn steps(
 
     // Each byte of the rows so far has its row's plan, and no other byte has one.
     invariant every at in 0..grid.size {
-      is_planned(layout, lookup(findings[..i], grid.row_of(at)), lookup(list, at))
+      suits_finding(layout, lookup(findings[..i], grid.row_of(at)), lookup(list, at))
     }
 
     (start, end) = (grid.offset_of(stretch.start), grid.offset_of(stretch.end))

@@ -1,8 +1,9 @@
-// Judges each row of sectors by itself. Nothing here writes to a shard.
+// Judges each row of sectors by itself. The rows come in bands, which are neighbouring rows that
+// have the same shards present. Nothing here writes to a shard.
 
 import ./corruption { Verdict, are_readable, is_verdict }
 import ./layout { Layout }
-import ./sectors { Grid }
+import ./sectors { Band, Grid }
 import ./stretches { Stretch, are_joined, are_ordered, end_of, every_later_is_none, lookup }
 
 pub data Finding {
@@ -34,7 +35,7 @@ pub spec fn is_found(
   layout: Layout,
   shards: [[u8]],
   grid: Grid,
-  bands: [Stretch<List<u8>>],
+  bands: [Band],
   findings: [Stretch<Finding>],
   row: Int,
 ) -> Bool {
@@ -45,12 +46,7 @@ pub spec fn is_found(
 }
 
 // Returns a finding for each row, given the shards that are present in it.
-pub fn judge(
-  layout: Layout,
-  shards: [[u8]],
-  grid: Grid,
-  bands: [Stretch<List<u8>>],
-) -> List<Stretch<Finding>> {
+pub fn judge(layout: Layout, shards: [[u8]], grid: Grid, bands: [Band]) -> List<Stretch<Finding>> {
   proved require are_ordered(bands, grid.row_count())
   proved require every band in bands { are_readable(shards, band.value, grid.size) }
   claim are_joined(result, grid.row_count())

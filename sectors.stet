@@ -7,6 +7,10 @@ import ./stretches { Stretch, are_joined, lookup }
 // Sectors of one shard that couldn't be read, as the caller gave them.
 pub data Run { shard: Int, first: Int, count: Int }
 
+// A band is a stretch of neighbouring rows that have lost the same shards' sectors. Its value is
+// the other shards, which are present in those rows, in order.
+pub type Band = Stretch<List<u8>>
+
 // How a shard of `size` bytes is cut into sectors. The last may be short.
 pub data Grid { size: Size, sector_size: Int } where sector_size >= 1
 
@@ -80,14 +84,10 @@ pub spec fn has_problem(
   }
 }
 
-// Returns, for each row, the shards whose sector there isn't lost, in order. Its time goes by the
-// number of runs, however many rows there are.
-pub fn present(
-  layout: Layout,
-  row_count: Size,
-  missing: [Int],
-  unreadable: [Run],
-) -> List<Stretch<List<u8>>> fails Problem {
+// Cuts all the rows into bands, which say what's present in each. Its time goes by the number of
+// runs, however many rows there are.
+pub fn present(layout: Layout, row_count: Size, missing: [Int], unreadable: [Run]) -> List<Band>
+    fails Problem {
   claim succeeds == are_valid(layout, row_count, missing, unreadable)
   claim if fails Problem(problem) { has_problem(layout, row_count, missing, unreadable, problem) }
   claim if succeeds { are_joined(result, row_count) }
@@ -106,7 +106,7 @@ pub fn present(
   // For each shard, the row at which the losses that have begun so far end.
   var lost_until =
     List.filled_by(layout.total(), shard => if missing.has(shard) { row_count } else { 0 })
-  var rows = List<Stretch<List<u8>>>(), row: Size = 0, next: Size = 0
+  var bands = List<Band>(), row: Size = 0, next: Size = 0
   while row < row_count {
     // The runs before `next` have all begun, so one number for each shard says what they still
     // cover.
@@ -148,11 +148,11 @@ pub fn present(
       }
     }
 
-    stretches.add(edit rows, row, end, numbers)
+    stretches.add(edit bands, row, end, numbers)
     row = end
   }
 
-  rows
+  bands
 }
 
 fn check(layout: Layout, row_count: Size, missing: [Int], unreadable: [Run]) fails Problem {

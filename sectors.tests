@@ -23,7 +23,7 @@ test "a sector is lost if its shard is missing or a run covers it" (
     run(shard % 3, first % 20, min(1 + count % 5, 20 - first % 20))
   })
 
-  var expected = List<Stretch<List<u8>>>()
+  var expected = List<Band>()
   for row in 0..20 {
     lost = missing + runs.filter(it => it.first <= row < it.first + it.count).map(it => it.shard)
     stretches.add(edit expected, row, row + 1, small.numbers().filter(shard => not lost.has(shard)))
@@ -33,8 +33,8 @@ test "a sector is lost if its shard is missing or a run covers it" (
 }
 
 test "the number of rows costs nothing" {
-  rows = present(small, 1 << 56, [0], [run(2, 5, 1 << 55)])
-  expect rows.map(it => it.end) == [5, 5 + (1 << 55), 1 << 56]
+  bands = present(small, 1 << 56, [0], [run(2, 5, 1 << 55)])
+  expect bands.map(it => it.end) == [5, 5 + (1 << 55), 1 << 56]
 }
 
 test "a run that's empty or reaches outside the stripe is refused" {

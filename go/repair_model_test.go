@@ -109,7 +109,7 @@ func TestRepairMatchesAPlainVersion(t *testing.T) {
 	for range 4000 {
 		data, parity := 1+rng.IntN(6), rng.IntN(8)
 		size, sectorSize := 1+rng.IntN(40), 1+rng.IntN(9)
-		if rng.IntN(20) == 0 { // These rows straddle the tiles in which the library checks them.
+		if rng.IntN(20) == 0 { // These rows straddle the windows in which the library checks them.
 			size, sectorSize = 1+rng.IntN(15_000), 100+rng.IntN(6000)
 		}
 		f := encoded(t, randomStripe(data, parity, size), data, sectorSize)

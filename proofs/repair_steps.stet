@@ -7,7 +7,7 @@ spec fn kept_by(layout: Layout, finding: Finding) -> [u8] {
 }
 
 // There's a plan only where there's a finding, and it's the right one for that.
-spec fn is_planned(layout: Layout, finding: Finding?, job: Plan?) -> Bool {
+spec fn suits_finding(layout: Layout, finding: Finding?, job: Plan?) -> Bool {
   if finding is some(it) { fills_in(layout, kept_by(layout, it), job) } else { job is none }
 }
 
@@ -87,7 +87,7 @@ pub proof fn present_are_not_lost(stripe: Damaged, row: Int) {
   }
 }
 
-proof fn bands_are_readable(stripe: Damaged, bands: [Stretch<List<u8>>]) {
+proof fn bands_are_readable(stripe: Damaged, bands: [Band]) {
   require stripe.shards.size == stripe.layout.total(),
     every shard in stripe.shards { shard.size == stripe.grid.size }
   require are_ordered(bands, stripe.grid.row_count())
