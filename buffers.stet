@@ -5,6 +5,15 @@ import ./problem { Count, Pair, Problem }
 // Where a buffer is in the caller's memory.
 pub data Span { address: u64, size: Size }
 
+// For the calls that are lent the bytes too, and get the addresses in a list of their own.
+pub fn spans_of(shards: [[u8]], addresses: [u64]) -> List<Span> {
+  require addresses.size == shards.size
+  claim result.size == shards.size
+  claim every i, span in result { span.address == addresses[i] and span.size == shards[i].size }
+
+  List.filled_by(shards.size, i => Span { address: addresses[i], size: shards[i].size })
+}
+
 // No byte is in two of the buffers.
 pub spec fn are_apart(buffers: [Span]) -> Bool {
   every j in 0..buffers.size {

@@ -2,7 +2,7 @@
 
 part proofs/corruption_steps
 
-import ./buffers { Span, are_apart }
+import ./buffers { are_apart, spans_of }
 import ./field
 import ./interpolation
 import ./kernel { block_size, byte_at, column_at, outputs_per_pass }
@@ -202,14 +202,6 @@ fn weigh(weights: [u8], values: [u8]) -> u8 {
   for j, value in values { sum ^= field.multiply(weights[j], value) }
 
   sum
-}
-
-pub fn spans_of(shards: [[u8]], addresses: [u64]) -> List<Span> {
-  require addresses.size == shards.size
-  claim result.size == shards.size
-  claim every i, span in result { span.address == addresses[i] and span.size == shards[i].size }
-
-  List.filled_by(shards.size, i => Span { address: addresses[i], size: shards[i].size })
 }
 
 // Returns the first offset in start..end at which the shards with these numbers disagree. It works

@@ -3,10 +3,8 @@
 
 part proofs/repair_steps
 
-import ./buffers { Span, are_apart, have_one_size }
-import ./corruption {
-  Verdict, agree, all_but, are_readable, one_is_left_out, one_verdict_is_true, spans_of,
-}
+import ./buffers { Span, are_apart, have_one_size, spans_of }
+import ./corruption { Verdict, agree, all_but, are_readable, one_is_left_out, one_verdict_is_true }
 import ./layout { Layout, positions }
 import ./plan { Plan }
 import ./problem { Problem }
