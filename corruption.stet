@@ -230,70 +230,124 @@ pub fn first_mismatch(
 
   (basis, spares) = (numbers[..layout.data_shards], numbers[layout.data_shards..])
   sources = basis.map(number => shards[number])
-  weights = interpolation.weights(basis, spares)
-  var expected =
-    List.filled(outputs_per_pass, List.filled(min(max_window_size, end - start), u8(0)))
+  search = Search { shards, basis, spares, sources, weights: interpolation.weights(basis, spares) }
+  scratch_size = min(max_window_size, end - start)
+  var scratch = List.filled(outputs_per_pass, List.filled(scratch_size, u8(0)))
 
   var at = start
   while at < end {
-    invariant every window in expected { window.size == min(max_window_size, end - start) }
-    invariant start <= at <= end and spares_match(shards, basis, spares, spares.size, start, at)
+    invariant has_room(scratch, scratch_size)
+    invariant start <= at <= end and search.spares_match(spares.size, start, at)
     decreases end - at
 
-    // A window ends where one of the kernel's blocks does, so that the next is aligned.
-    ahead = max(first_size, at - start).clamp(block_size, max_window_size)
-    whole = min(ahead - (at + ahead) % block_size, end - at)
-
-    // Each mismatch cuts the window short, so the later spares are only compared before it.
-    var size = whole
-    for first in 0..spares.size by outputs_per_pass {
-      invariant every window in expected { window.size == min(max_window_size, end - start) }
-      invariant 0 <= size <= whole and spares_match(shards, basis, spares, first, at, at + size)
-
-      // If the window has been cut short, it ends at a mismatch.
-      invariant size == whole or not agree_in(layout, column_at(shards, at + size), numbers)
-
-      if size == 0 { return at }
-
-      // allow(slow-guard): it checks the size of each source once for a window.
-      kernel.combine(
-        sources,
-        at,
-        weights[first..].first_items(outputs_per_pass),
-        :replace,
-        edit expected[0][..size],
-        edit expected[1][..size],
-        edit expected[2][..size],
-        edit expected[3][..size],
-      )
-
-      spec combined = size
-      for i, spare in spares[first..].first_items(outputs_per_pass) {
-        invariant 0 <= size <= combined
-        invariant spares_match(shards, basis, spares, first + i, at, at + size)
-        invariant size == whole or not agree_in(layout, column_at(shards, at + size), numbers)
-
-        // The kernel has written the bytes that this spare should have.
-        prove every k in 0..size {
-          expected[i][k] == weighted_sum(weights[first + i], column_at(sources, at + k))
-        }
-
-        prove every k in at..at + size {
-          is_predicted(column_at(shards, k), basis, spare)
-            == (expected[i][k - at] == shards[spare][k])
-        } by {
-          sum_predicts(shards, basis, sources, spare, weights[first + i], k)
-        }
-
-        size = first_difference(expected[i][..size], shards[spare][at..at + size]) else size
-      }
-    }
-
-    if size < whole { return at + size }
-    at += whole
+    window_end = min(end_of_window(at, max(first_size, at - start)), end)
+    matching_end = search.check_window(at, window_end, edit scratch)
+    if matching_end < window_end { return matching_end }
+    at = window_end
   }
 
   none
+}
+
+// A window has about the size that's wanted, within limits. It ends where one of the kernel's
+// blocks does, so that the next is aligned.
+fn end_of_window(start: Size, wanted_size: Int) -> Int {
+  claim start < result <= start + max_window_size
+
+  unaligned_end = start + wanted_size.clamp(block_size, max_window_size)
+  unaligned_end - unaligned_end % block_size
+}
+
+// What it takes to work out the spare shards' bytes from those of the first `data_shards`, which
+// are the basis. Its methods are inline, since a repair of small sectors makes many short searches.
+type Search {
+  shards: [[u8]],
+  basis: [u8],
+  spares: [u8],
+  // The bytes of each shard in the basis.
+  sources: List<[u8]>,
+  // A list for each spare, with a weight for each source.
+  weights: List<List<u8>>,
+}
+
+// Returns the first offset in start..end at which a spare doesn't match, or `end` if there's none.
+inline fn Search.check_window(self, start: Size, end: Size, edit scratch: [List<u8>]) -> Size {
+  proved require @is_ready(end), start <= end, has_room(scratch, end - start)
+  claim start <= result <= end and @spares_match(@spares.size, start, result)
+  claim result == end or @has_mismatch(result)
+  claim every i, buffer in scratch { buffer.size == (old scratch)[i].size }
+
+  // Each mismatch cuts the window short, so the later spares are only compared before it.
+  var matching_end = end
+  for first in 0..@spares.size by outputs_per_pass {
+    invariant every i, buffer in scratch { buffer.size == (old scratch)[i].size }
+    invariant start <= matching_end <= end and @spares_match(first, start, matching_end)
+    invariant matching_end == end or @has_mismatch(matching_end)
+
+    if matching_end == start { return start }
+    @predict(first, start, matching_end, edit scratch)
+    matching_end = @compare(first, start, matching_end, scratch)
+  }
+
+  matching_end
+}
+
+// Works out what one pass's spares, from `spares[first]` on, should have in start..end.
+inline fn Search.predict(self, first: Size, start: Size, end: Size, edit scratch: [List<u8>]) {
+  proved require @is_ready(end), first < @spares.size, start <= end, has_room(scratch, end - start)
+  claim @are_predictions(first, start, end, scratch)
+  claim every i, buffer in scratch { buffer.size == (old scratch)[i].size }
+
+  size = end - start
+
+  // allow(slow-guard): it checks the size of each source once for a window.
+  kernel.combine(
+    @sources,
+    start,
+    @weights[first..].first_items(outputs_per_pass),
+    :replace,
+    edit scratch[0][..size],
+    edit scratch[1][..size],
+    edit scratch[2][..size],
+    edit scratch[3][..size],
+  )
+
+  prove every i, spare in @spares[first..].first_items(outputs_per_pass) {
+    every at in start..end {
+      is_predicted(column_at(@shards, at), @basis, spare)
+        == (scratch[i][at - start] == @shards[spare][at])
+    }
+  } by {
+    prove scratch[i][at - start] == weighted_sum(@weights[first + i], column_at(@sources, at))
+    sum_predicts(@shards, @basis, @sources, spare, @weights[first + i], at)
+  }
+}
+
+// Returns the first offset in start..end at which one of that pass's spares isn't as predicted, or
+// `end` if there's none.
+inline fn Search.compare(
+  self,
+  first: Size,
+  start: Size,
+  end: Size,
+  predictions: [List<u8>],
+) -> Size {
+  proved require @is_ready(end), first < @spares.size, start <= end
+  proved require @are_predictions(first, start, end, predictions), @spares_match(first, start, end)
+  claim start <= result <= end and @spares_match(first + outputs_per_pass, start, result)
+  claim result == end or @has_mismatch(result)
+
+  var matching_size = end - start
+  for i, spare in @spares[first..].first_items(outputs_per_pass) {
+    invariant 0 <= matching_size <= end - start
+    invariant @spares_match(first + i, start, start + matching_size)
+    invariant start + matching_size == end or @has_mismatch(start + matching_size)
+
+    actual = @shards[spare][start..start + matching_size]
+    matching_size = first_difference(predictions[i][..matching_size], actual) else matching_size
+  }
+
+  start + matching_size
 }
 
 fn first_difference(a: [u8], b: [u8]) -> Size? {

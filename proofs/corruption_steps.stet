@@ -2,20 +2,51 @@
 
 part of corruption
 
+// The search's parts belong together, and its shards can be read up to `end`.
+spec fn Search.is_ready(self, end: Int) -> Bool {
+  @basis.size >= 1
+    and are_readable(@shards, @basis, end)
+    and are_readable(@shards, @spares, end)
+    and @sources == @basis.map(number => @shards[number])
+    and @weights.size == @spares.size
+    and every i, spare in @spares {
+      not @basis.has(spare) and are_weights(@weights[i], @basis, spare)
+    }
+}
+
+// There's a buffer of at least this size for each of the kernel's outputs.
+spec fn has_room(scratch: [List<u8>], size: Int) -> Bool {
+  scratch.size == outputs_per_pass and every buffer in scratch { buffer.size >= size }
+}
+
 // At each offset in start..end, the first `count` spares have the bytes that the basis gives them.
-spec fn spares_match(
-  shards: [[u8]],
-  basis: [u8],
-  spares: [u8],
-  count: Int,
-  start: Int,
-  end: Int,
-) -> Bool {
-  every i, spare in spares {
+spec fn Search.spares_match(self, count: Int, start: Int, end: Int) -> Bool {
+  every i, spare in @spares {
     every at in start..end {
-      i >= count or is_predicted(column_at(shards, at), basis, spare)
+      i >= count or is_predicted(column_at(@shards, at), @basis, spare)
     }
   }
+}
+
+spec fn Search.has_mismatch(self, at: Int) -> Bool {
+  any spare in @spares { not is_predicted(column_at(@shards, at), @basis, spare) }
+}
+
+// In start..end, each of one pass's spares is right just where it has its buffer's byte.
+spec fn Search.are_predictions(
+  self,
+  first: Size,
+  start: Size,
+  end: Size,
+  scratch: [List<u8>],
+) -> Bool {
+  has_room(scratch, end - start)
+    and every i, spare in @spares[min(first, @spares.size)..].first_items(outputs_per_pass) {
+      every at in start..end {
+        is_predicted(column_at(@shards, at), @basis, spare)
+          == (scratch[i][at - start] == byte_at(column_at(@shards, at), spare))
+      }
+    }
 }
 
 // The kernel's output for a spare is right just where that spare has the byte that it should.
