@@ -1,9 +1,9 @@
+import ./host { addresses_of }
 import ./model { random_stripe }
 
 fn verdict(data_shards: Int, stripe: [List<u8>], missing: [Int]) -> Verdict {
   layout = Layout.new(data_shards, stripe.size - data_shards)
-  addresses = List.filled_by(stripe.size, i => u64(i) << 32)
-  verify(layout, stripe.map(shard => shard[..]), addresses, missing)
+  verify(layout, stripe.map(shard => shard[..]), addresses_of(stripe), missing)
 }
 
 test "a valid stripe is consistent, whatever its missing shards hold" {

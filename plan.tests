@@ -1,28 +1,9 @@
+import ./host { placed, run_whole }
 import ./model { random_stripe }
 import ./problem { Count, Pair }
 
-// Lays the buffers end to end.
-fn spans_of(contents: [List<u8>]) -> List<Span> {
-  List.filled_by(contents.size, i => {
-    Span { address: u64(contents[..i].sum(bytes => bytes.size)), size: contents[i].size }
-  })
-}
-
-// Runs a plan as the Go package does, in a single tile.
-fn Plan.apply(self, edit contents: List<List<u8>>) {
-  inputs = @sources.map(at => copy contents[at])
-  sources = inputs.map(input => input[..])
-  for first in 0..@targets.size by outputs_per_pass {
-    group = @targets[first..].first_items(outputs_per_pass)
-    var out = List.filled(outputs_per_pass, List<u8>())
-    for i, at in group { out[i] = contents[at] }
-    @run(sources, first, 0, edit out[0], edit out[1], edit out[2], edit out[3])
-    for i, at in group { contents[at] = out[i] }
-  }
-}
-
 fn encode(layout: Layout, edit shards: List<List<u8>>) {
-  Plan.encode(layout, spans_of(shards)).apply(edit shards)
+  run_whole(Plan.encode(layout, placed(shards)), edit shards)
 }
 
 test "encoding gives a valid stripe's parity" (seed: u32, data: u8, parity: u8, size: u8) {
@@ -36,12 +17,12 @@ test "encoding gives a valid stripe's parity" (seed: u32, data: u8, parity: u8, 
 
 test "encoding needs a whole buffer for each shard" {
   layout = Layout.new(2, 1)
-  expect Plan.encode(layout, spans_of([[1], [2]])) fails :wrong_buffer_count(Count {
+  expect Plan.encode(layout, placed([[1], [2]])) fails :wrong_buffer_count(Count {
     given: 2,
     needed: 3,
   })
 
-  expect Plan.encode(layout, spans_of([[1], [2], []])) fails :sizes_differ(Pair {
+  expect Plan.encode(layout, placed([[1], [2], []])) fails :sizes_differ(Pair {
     first: 0,
     second: 2,
   })
@@ -57,9 +38,9 @@ test "every loss in a small stripe is rebuilt, or refused if it's too large" {
     for at in missing { shards[at].fill(0xee) }
 
     if missing.size > 5 {
-      expect Plan.rebuild(layout, spans_of(shards), missing, costs) fails :too_few_survivors(_)
+      expect Plan.rebuild(layout, placed(shards), missing, costs) fails :too_few_survivors(_)
     } else {
-      Plan.rebuild(layout, spans_of(shards), missing, costs).apply(edit shards)
+      run_whole(Plan.rebuild(layout, placed(shards), missing, costs), edit shards)
       expect shards == stripe
     }
   }
@@ -69,9 +50,9 @@ test "a rebuild needs buffers only for the chosen and the missing" {
   layout = Layout.new(2, 2)
   stripe = random_stripe(2, 2, 4, 3)
   var shards: List<List<u8>> = [[0, 0, 0], [], stripe[2], stripe[3]]
-  expect Plan.rebuild(layout, spans_of(shards), [0], [0, 1, 1, 9]) fails :sizes_differ(_)
+  expect Plan.rebuild(layout, placed(shards), [0], [0, 1, 1, 9]) fails :sizes_differ(_)
 
-  Plan.rebuild(layout, spans_of(shards), [0], [0, 9, 1, 1]).apply(edit shards)
+  run_whole(Plan.rebuild(layout, placed(shards), [0], [0, 9, 1, 1]), edit shards)
   expect shards == [stripe[0], [], stripe[2], stripe[3]]
 }
 
@@ -86,7 +67,7 @@ test "updating after each write is the same as encoding again" (parity: u8, writ
     end = start + after.size
 
     var parts = [copy shards[shard][start..end], after] + shards[5..].map(it => copy it[start..end])
-    Plan.update(layout, shard, spans_of(parts)).apply(edit parts)
+    run_whole(Plan.update(layout, shard, placed(parts)), edit parts)
     shards[shard][start..end].copy_from(after)
     for i, part in parts[2..] { shards[5 + i][start..end].copy_from(part) }
 
@@ -98,5 +79,5 @@ test "updating after each write is the same as encoding again" (parity: u8, writ
 
 test "only a data shard can be updated" {
   shard = each(-1, 2, 3)
-  expect Plan.update(Layout.new(2, 1), shard, spans_of([[1], [2], [3]])) fails :not_a_data_shard(_)
+  expect Plan.update(Layout.new(2, 1), shard, placed([[1], [2], [3]])) fails :not_a_data_shard(_)
 }

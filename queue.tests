@@ -1,45 +1,32 @@
-import ./kernel { outputs_per_pass }
+import ./host { end_to_end, placed, run_whole }
 import ./model { random_stripe }
 import ./problem { Count, Pair }
 
-// Each slot is far from every other.
-fn span(slot: Size, size: Size) -> Span { Span { address: u64(slot) << 32, size } }
-
-fn write(slot: Size, shard: Int, offset: Int, size: Size) -> Write {
-  Write { shard, offset, before: span(slot, size), after: span(slot + 1, size) }
+// The write's old and new bytes are at the first two spans.
+fn write(shard: Int, offset: Int, spans: [Span]) -> Write {
+  Write { shard, offset, before: spans[0], after: spans[1] }
 }
 
 data Queued { shard: Size, offset: Size, before: List<u8>, after: List<u8> }
 
 // Updates the parity as the Go package does.
 fn flush(layout: Layout, queued: [Queued], edit parity: [List<u8>]) {
-  queue = List.filled_by(queued.size, i => {
-    write(2 * i, queued[i].shard, queued[i].offset, queued[i].after.size)
-  })
+  var contents = List<List<u8>>()
+  for it in queued { contents.extend([it.before, it.after]) }
+  contents.extend(parity)
+  spans = placed(contents)
+  queue = List.filled_by(queued.size, i => write(queued[i].shard, queued[i].offset, spans[2 * i..]))
 
-  spans = List.filled_by(parity.size, i => span(2 * queue.size + i, parity[i].size))
-  for list in plan_queue(layout, queue, spans) {
+  for list in plan_queue(layout, queue, spans[2 * queue.size..]) {
     for step in list {
       (oldest, newest) = (queued[step.value.deciders.oldest], queued[step.value.deciders.newest])
-      sources = [
-        oldest.before[step.start - oldest.offset..step.end - oldest.offset],
-        newest.after[step.start - newest.offset..step.end - newest.offset],
-      ]
+      var parts = [
+        copy oldest.before[step.start - oldest.offset..step.end - oldest.offset],
+        copy newest.after[step.start - newest.offset..step.end - newest.offset],
+      ] + parity.map(bytes => copy bytes[step.start..step.end])
 
-      for first in 0..parity.size by outputs_per_pass {
-        var out = List.filled_by(outputs_per_pass, i => {
-          if parity.get(first + i) is some(bytes) {
-            copy bytes[step.start..step.end]
-          } else {
-            List<u8>()
-          }
-        })
-
-        step.value.plan.run(sources, first, 0, edit out[0], edit out[1], edit out[2], edit out[3])
-        for i in first..min(first + outputs_per_pass, parity.size) {
-          parity[i][step.start..step.end].copy_from(out[i - first])
-        }
-      }
+      run_whole(step.value.plan, edit parts)
+      for i, part in parts[2..] { parity[i][step.start..step.end].copy_from(part) }
     }
   }
 }
@@ -66,23 +53,23 @@ test "a queue gives the parity of the data that it leaves" (parity: u8, drawn: L
 }
 
 test "a queue's buffers are numbered write by write, and then the parity" {
-  (layout, queue) = (Layout.new(3, 2), [write(0, 2, 7, 3), write(2, 0, 0, 2)])
-  expect plan_queue(layout, queue, [span(4, 10)]) fails :wrong_buffer_count(Count {
+  spans = end_to_end([3, 3, 2, 2, 10, 11])
+  (layout, queue) = (Layout.new(3, 2), [write(2, 7, spans[0..2]), write(0, 0, spans[2..4])])
+  expect plan_queue(layout, queue, [spans[4]]) fails :wrong_buffer_count(Count {
     given: 5,
     needed: 6,
   })
 
-  expect plan_queue(layout, queue, [span(4, 10), span(5, 11)]) fails :sizes_differ(Pair {
+  expect plan_queue(layout, queue, [spans[4], spans[5]]) fails :sizes_differ(Pair {
     first: 4,
     second: 5,
   })
 
-  expect plan_queue(layout, queue, [span(3, 10), span(5, 10)]) fails :overlap(Pair {
-    first: 3,
-    second: 4,
-  })
+  parity = [Span { ..spans[3], size: 10 }, Span { ..spans[5], size: 10 }]
+  expect plan_queue(layout, queue, parity) fails :overlap(Pair { first: 3, second: 4 })
 }
 
 test "with no parity, there's nothing to run however far a write reaches" {
-  expect plan_queue(Layout.new(2, 0), [write(0, 1, Int.max_value(), 2)], []) == [[], []]
+  queue = [write(1, Int.max_value(), end_to_end([2, 2]))]
+  expect plan_queue(Layout.new(2, 0), queue, []) == [[], []]
 }

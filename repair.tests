@@ -1,4 +1,4 @@
-import ./kernel { outputs_per_pass }
+import ./host { addresses_of, run_part }
 import ./model { random_stripe }
 
 // Repairs a stripe as the Go package does.
@@ -9,23 +9,10 @@ fn mend(
   missing: [Int],
   unreadable: [Run],
 ) -> Outcome {
-  before = copy stripe
-  addresses = List.filled_by(stripe.size, i => u64(i) << 32)
-  outcome =
-    plan_repair(layout, before.map(shard => shard[..]), addresses, sector_size, missing, unreadable)
+  shards = stripe.map(shard => shard[..])
+  outcome = plan_repair(layout, shards, addresses_of(stripe), sector_size, missing, unreadable)
   :mend(mending) = outcome else return outcome
-
-  for step in mending.steps {
-    sources = step.value.sources.map(at => before[at][..])
-    for first in 0..step.value.targets.size by outputs_per_pass {
-      var out = List.filled(outputs_per_pass, List.filled(step.end - step.start, u8(0)))
-      step.value.run(sources, first, step.start, edit out[0], edit out[1], edit out[2], edit out[3])
-      for i, at in step.value.targets[first..].first_items(outputs_per_pass) {
-        stripe[at][step.start..step.end].copy_from(out[i])
-      }
-    }
-  }
-
+  for step in mending.steps { run_part(step.value, edit stripe, step.start, step.end) }
   outcome
 }
 
