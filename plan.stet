@@ -70,10 +70,6 @@ export fn Plan.encode(layout: Layout, shards: [Span]) -> Plan fails Problem {
     result.targets == range_list(layout.data_shards, layout.total())
   }
 
-  claim if succeeds {
-    every shard in shards { shard.size == result.size }
-  }
-
   claim if succeeds { result.fits(shards) }
   claim never panics
 
@@ -114,10 +110,6 @@ export fn Plan.rebuild(layout: Layout, shards: [Span], missing: [Int], costs: [u
     every at: Size { result.targets.has(at) == missing.has(at) }
   }
 
-  claim if succeeds {
-    every at in result.sources + result.targets { shards[at].size == result.size }
-  }
-
   claim if succeeds { result.fits(shards) }
   claim never panics
 
@@ -141,10 +133,6 @@ export fn Plan.update(layout: Layout, shard: Int, parts: [Span]) -> Plan fails P
 
   claim if succeeds {
     result.sources == [0, 1] and result.targets == range_list(2, parts.size)
-  }
-
-  claim if succeeds {
-    every part in parts { part.size == result.size }
   }
 
   claim if succeeds { result.fits(parts) }
