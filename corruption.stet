@@ -85,8 +85,8 @@ pub spec fn wrong_count(column: [u8], right: [u8], numbers: [u8]) -> Int {
 }
 
 // Checks the shards that aren't missing against each other. There's a buffer and its address for
-// each shard, and those of the missing ones may have any size. proved.stet says what the verdict
-// means for a stripe that was encoded and then damaged.
+// each shard, and those of the missing ones may have any size. rules/verify.stet says what the
+// verdict means for a stripe that was encoded and then damaged.
 export fn verify(layout: Layout, shards: [[u8]], addresses: [u64], missing: [Int]) -> Verdict
     fails Problem {
   require addresses.size == shards.size

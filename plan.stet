@@ -173,7 +173,7 @@ fn tile_size_for(source_count: Size) -> Size {
 
 // Writes a part of up to four targets, starting with `targets[first_target]`. `sources` are the
 // plan's sources, whole and in order. a, b, c and d are the targets' bytes from `offset` on, and
-// all have one size. Any that are left over may be empty. proved.stet says what's written.
+// all have one size. Any that are left over may be empty. rules/run.stet says what's written.
 export fn Plan.run(
   self,
   sources: [[u8]],

@@ -93,8 +93,8 @@ pub spec fn fills_in(layout: Layout, kept: [u8], job: Plan?) -> Bool {
   }
 }
 
-// There's a buffer and its address for each shard. Lost sectors aren't read. proved.stet says what
-// the stripe holds once the steps have been run.
+// There's a buffer and its address for each shard. Lost sectors aren't read. rules/repair.stet says
+// what the stripe holds once the steps have been run.
 export fn plan_repair(
   layout: Layout,
   shards: [[u8]],
