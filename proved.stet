@@ -31,7 +31,7 @@ import ./survivors
 import ./writes { Deciders, Write, decide }
 
 // The byte that running a plan writes to its target t, as `run_writes_the_plan` proves.
-pub spec fn written(job: Plan, column: [u8], t: Int) -> u8 {
+pub spec fn planned_byte(job: Plan, column: [u8], t: Int) -> u8 {
   if not (0 <= t < job.weights.size and t < job.targets.size) { return 0 }
   sum = weighted_sum(job.weights[t], picked(column, job.sources))
   match job.mode {
@@ -44,7 +44,7 @@ spec fn picked(column: [u8], positions: [Size]) -> [u8] { positions.map(at => by
 
 // Running the plan on `column` gives each of its targets the byte that it has in `expected`.
 pub spec fn gives(job: Plan, column: [u8], expected: [u8]) -> Bool {
-  every t, target in job.targets { written(job, column, t) == byte_at(expected, target) }
+  every t, target in job.targets { planned_byte(job, column, t) == byte_at(expected, target) }
 }
 
 // The column's parity is what encoding its data gives.

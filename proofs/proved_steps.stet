@@ -4,7 +4,7 @@ part of proved
 
 // This is `update_equals_encoding` for any plan that updates the shard, since a queue's plans don't
 // come from `Plan.update`.
-proof fn updating_equals_encoding(
+proof fn any_plan_for_an_update_is_right(
   layout: Layout,
   encoded: [Span],
   updating: Plan,
@@ -17,8 +17,8 @@ proof fn updating_equals_encoding(
     updating.updates(layout, shard),
     0 <= t < layout.parity_shards
   claim if Plan.encode(layout, encoded) returns encoding and is_encoded(encoding, column) {
-    written(updating, [column[shard], byte] + column[layout.data_shards..], t)
-      == written(encoding, column.with_item_at(shard, byte), t)
+    planned_byte(updating, [column[shard], byte] + column[layout.data_shards..], t)
+      == planned_byte(encoding, column.with_item_at(shard, byte), t)
   }
 
   if Plan.encode(layout, encoded) returns encoding and is_encoded(encoding, column) {
@@ -68,7 +68,7 @@ proof fn each_shard_keeps_it_encoded(
         == queued.updated(lists[..shard], at, column[layout.data_shards..])
       prove every t in 0..layout.parity_shards {
         after[layout.data_shards + t]
-          == written(update.plan, [before[shard], byte] + before[layout.data_shards..], t)
+          == planned_byte(update.plan, [before[shard], byte] + before[layout.data_shards..], t)
       }
 
       update_keeps_it_encoded(layout, encoded, update.plan, shard, byte, before, after)
@@ -107,7 +107,7 @@ proof fn newest_wins(
 ) {
   require decide(deciders, queued.writes, shard, at), 0 <= count <= queued.writes.size
   require if deciders is some(it) { it.newest < count }
-  claim queued.written(count, shard, at, original)
+  claim queued.on_disk(count, shard, at, original)
     == if deciders is some(it) { queued.byte(queued.afters, it.newest, at) } else { original }
 
   if count > 0 and not queued.writes[count - 1].covers(shard, at) {
@@ -128,7 +128,7 @@ proof fn update_keeps_it_encoded(
   require after[..layout.data_shards] == before[..layout.data_shards].with_item_at(shard, byte)
   require every t in 0..layout.parity_shards {
     after[layout.data_shards + t]
-      == written(job, [before[shard], byte] + before[layout.data_shards..], t)
+      == planned_byte(job, [before[shard], byte] + before[layout.data_shards..], t)
   }
 
   claim if Plan.encode(layout, encoded) returns encoding and is_encoded(encoding, before) {
@@ -139,9 +139,9 @@ proof fn update_keeps_it_encoded(
     prove picked(after, encoding.sources)
       == picked(before.with_item_at(shard, byte), encoding.sources)
     prove every t in 0..layout.parity_shards {
-      written(encoding, after, t) == after[layout.data_shards + t]
+      planned_byte(encoding, after, t) == after[layout.data_shards + t]
     } by {
-      updating_equals_encoding(layout, encoded, job, before, shard, byte, t)
+      any_plan_for_an_update_is_right(layout, encoded, job, before, shard, byte, t)
     }
   }
 }

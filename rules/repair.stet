@@ -9,7 +9,7 @@ pub spec fn repaired(layout: Layout, mending: Mending, shards: [[u8]], at: Int) 
 
 spec fn byte_after(job: Plan?, column: [u8], shard: u8) -> u8 {
   if job is some(it) and it.targets.find(shard) is some(t) {
-    written(it, column, t)
+    planned_byte(it, column, t)
   } else {
     byte_at(column, shard)
   }

@@ -3,7 +3,7 @@
 part of proved
 
 // One call of `Plan.run`, with the arguments that the Go package lends it from a call's buffers. It
-// doesn't panic, and each byte that it's lent becomes the one that `written` says.
+// doesn't panic, and each byte that it's lent becomes the one that `planned_byte` says.
 pub fn run_writes_the_plan(
   job: Plan,
   spans: [Span],
@@ -56,6 +56,7 @@ spec fn is_written(
   tile: [u8],
 ) -> Bool {
   if not (0 <= t < job.targets.size) { return tile == before }
-  tile.size == before.size
-    and every k in 0..tile.size { tile[k] == written(job, column_at(buffers, offset + k), t) }
+  tile.size == before.size and every k in 0..tile.size {
+    tile[k] == planned_byte(job, column_at(buffers, offset + k), t)
+  }
 }

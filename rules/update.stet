@@ -17,11 +17,11 @@ pub proof fn update_equals_encoding(
   claim if Plan.encode(layout, encoded) returns encoding
       and Plan.update(layout, shard, updated) returns updating
       and is_encoded(encoding, column) {
-    written(updating, [column[shard], byte] + column[layout.data_shards..], t)
-      == written(encoding, column.with_item_at(shard, byte), t)
+    planned_byte(updating, [column[shard], byte] + column[layout.data_shards..], t)
+      == planned_byte(encoding, column.with_item_at(shard, byte), t)
   }
 
   if Plan.update(layout, shard, updated) returns updating {
-    updating_equals_encoding(layout, encoded, updating, column, shard, byte, t)
+    any_plan_for_an_update_is_right(layout, encoded, updating, column, shard, byte, t)
   }
 }

@@ -15,12 +15,12 @@ spec fn Queued.byte(self, contents: [[u8]], i: Int, at: Int) -> u8 {
 }
 
 // A data shard's byte, once the first `count` writes have been put on disk in order.
-pub spec fn Queued.written(self, count: Int, shard: Int, at: Int, original: u8) -> u8 {
+pub spec fn Queued.on_disk(self, count: Int, shard: Int, at: Int, original: u8) -> u8 {
   decreases count
 
   if not (0 < count <= @writes.size) { return original }
   if @writes[count - 1].covers(shard, at) { return @byte(@afters, count - 1, at) }
-  @written(count - 1, shard, at, original)
+  @on_disk(count - 1, shard, at, original)
 }
 
 // Each write's old byte is the one on disk. If an earlier write covers it too, it may be anything.
@@ -43,7 +43,7 @@ pub spec fn Queued.updated(self, lists: [List<Stretch<Update>>], at: Int, parity
   update = lookup(last, at) else return so_far
   parts = [@byte(@befores, update.deciders.oldest, at), @byte(@afters, update.deciders.newest, at)]
     + so_far
-  range_list(0, parity.size).map(t => written(update.plan, parts, t))
+  range_list(0, parity.size).map(t => planned_byte(update.plan, parts, t))
 }
 
 // The column once each data shard that has a list has been written, and its updates have been run.
@@ -56,7 +56,7 @@ pub spec fn Queued.flushed(
 ) -> [u8] {
   range_list(0, layout.data_shards).map(shard => {
     if shard < lists.size {
-      @written(@writes.size, shard, at, byte_at(column, shard))
+      @on_disk(@writes.size, shard, at, byte_at(column, shard))
     } else {
       byte_at(column, shard)
     }
@@ -112,6 +112,8 @@ pub proof fn queue_writes_only_what_it_covers(
   }
 }
 
+// `run_writes_the_plan` needs a plan that fits its buffers. `plan_queue` doesn't claim that, since
+// the Go package cuts each update's parts afterward. This says that any parts of its size will do.
 pub proof fn update_fits_its_parts(layout: Layout, job: Plan, shard: Int, parts: [Span]) {
   require job.updates(layout, shard), parts.size == 2 + layout.parity_shards
   require every part in parts { part.size == job.size }
