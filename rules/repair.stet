@@ -165,18 +165,15 @@ pub proof fn repair_restores_every_byte(
   suspects: [u8],
 ) {
   require addresses.size == shards.size, sector_size >= 1
+
+  spec is_each_row_within_spares = shards.size > 0 and every at in 0..shards[0].size {
+    present = present_in(layout, missing, unreadable, at / sector_size)
+    is_within_spares(layout, original, shards, present, byte_at(suspects, at / sector_size), at)
+  }
+
   claim if Plan.encode(layout, encoded) returns encoding
       and came_from(layout, encoding, original, shards)
-      and (every at in 0..encoding.size {
-        is_within_spares(
-          layout,
-          original,
-          shards,
-          present_in(layout, missing, unreadable, at / sector_size),
-          byte_at(suspects, at / sector_size),
-          at,
-        )
-      })
+      and is_each_row_within_spares
       and plan_repair(layout, shards, addresses, sector_size, missing, unreadable) returns outcome {
     outcome is :mend(mending) and every at in 0..encoding.size {
       repaired(layout, mending, shards, at) == column_at(original, at)
@@ -185,16 +182,7 @@ pub proof fn repair_restores_every_byte(
 
   if Plan.encode(layout, encoded) returns encoding
       and came_from(layout, encoding, original, shards)
-      and (every at in 0..encoding.size {
-        is_within_spares(
-          layout,
-          original,
-          shards,
-          present_in(layout, missing, unreadable, at / sector_size),
-          byte_at(suspects, at / sector_size),
-          at,
-        )
-      })
+      and is_each_row_within_spares
       and plan_repair(layout, shards, addresses, sector_size, missing, unreadable) returns outcome
       and Grid.new(shards[0].size, sector_size) returns grid {
     stripe = Damaged { layout, shards, grid, missing, unreadable }
