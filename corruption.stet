@@ -237,6 +237,8 @@ pub fn first_mismatch(
   var at = start
   while at < end {
     invariant has_room(scratch, scratch_size)
+
+    // Every spare matches in the windows so far.
     invariant start <= at <= end and search.spares_match(spares.size, start, at)
     decreases end - at
 
@@ -280,7 +282,7 @@ inline fn Search.check_window(self, start: Size, end: Size, edit scratch: [List<
   // Each mismatch cuts the window short, so the later spares are only compared before it.
   var matching_end = end
   for first in 0..@spares.size by outputs_per_pass {
-    invariant every i, buffer in scratch { buffer.size == (old scratch)[i].size }
+    // The spares so far match up to `matching_end`, which is a mismatch unless it's the end.
     invariant start <= matching_end <= end and @spares_match(first, start, matching_end)
     invariant matching_end == end or @has_mismatch(matching_end)
 
@@ -318,7 +320,6 @@ inline fn Search.predict(self, first: Size, start: Size, end: Size, edit scratch
         == (scratch[i][at - start] == @shards[spare][at])
     }
   } by {
-    prove scratch[i][at - start] == weighted_sum(@weights[first + i], column_at(@sources, at))
     sum_predicts(@shards, @basis, @sources, spare, @weights[first + i], at)
   }
 }
