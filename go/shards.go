@@ -43,14 +43,17 @@ var _ embed.FS
 type Code struct{ layout C.shards_Layout }
 
 // New returns the code for stripes of up to 256 shards, of which at least one is data.
-func New(dataShards, parityShards int) (code *Code, err error) {
-	err = ask(func(heap heap, result *C.shards_LayoutOrProblem) status {
-		return C.shards_try_Layout_new(heap.c, C.int64_t(dataShards), C.int64_t(parityShards), result)
-	}, func(_ heap, layout *C.shards_Layout) error {
-		code = &Code{*layout}
-		return nil
-	})
-	return code, err
+func New(dataShards, parityShards int) (*Code, error) {
+	heap := newHeap()
+	defer heap.free()
+	var result C.shards_LayoutOrProblem
+	layout, err := answer[C.shards_Layout](heap, &result, heap.call(func() status {
+		return C.shards_try_Layout_new(heap.c, C.int64_t(dataShards), C.int64_t(parityShards), &result)
+	}))
+	if err != nil {
+		return nil, err
+	}
+	return &Code{*layout}, nil
 }
 
 // Encode fills the parity shards from the data shards. It takes a buffer for every shard.
@@ -62,17 +65,21 @@ func (c *Code) Encode(shards [][]byte) error {
 
 // Choose returns the survivors that Rebuild will read, cheapest first, so that the caller can fetch
 // just those. It takes a cost for every shard, and ignores those of the missing ones.
-func (c *Code) Choose(missing []int, costs []uint64) (chosen []int, err error) {
-	err = ask(func(heap heap, result *C.shards_U8ListOrProblem) status {
-		return C.shards_try_choose(heap.c, &c.layout, intSlice(missing), u64Slice(costs), result)
-	}, func(_ heap, list *C.shards_U8List) error {
-		chosen = make([]int, list.size)
-		for i, number := range unsafe.Slice(list.data, list.size) {
-			chosen[i] = int(number)
-		}
-		return nil
-	})
-	return chosen, err
+func (c *Code) Choose(missing []int, costs []uint64) ([]int, error) {
+	heap := newHeap()
+	defer heap.free()
+	var result C.shards_U8ListOrProblem
+	list, err := answer[C.shards_U8List](heap, &result, heap.call(func() status {
+		return C.shards_try_choose(heap.c, &c.layout, intSlice(missing), u64Slice(costs), &result)
+	}))
+	if err != nil {
+		return nil, err
+	}
+	chosen := make([]int, list.size)
+	for i, number := range unsafe.Slice(list.data, list.size) {
+		chosen[i] = int(number)
+	}
+	return chosen, nil
 }
 
 // Rebuild fills the missing shards' buffers from the survivors that Choose names. Those and the
@@ -118,15 +125,16 @@ type Write struct {
 // In an error, writes are numbered from 0. Buffers are numbered as each write's Before and After in
 // turn, and then the parity.
 func (c *Code) UpdateQueue(writes []Write, parity [][]byte) error {
-	return ask(func(heap heap, result *C.shards_StretchUpdateListListOrProblem) status {
-		return C.shards_try_plan_queue(heap.c, &c.layout, writeSlice(writes), spansOf(parity), result)
-	}, func(heap heap, lists *C.shards_StretchUpdateListList) error {
-		return runUpdates(heap, lists, writes, parity)
-	})
-}
+	heap := newHeap()
+	defer heap.free()
+	var result C.shards_StretchUpdateListListOrProblem
+	lists, err := answer[C.shards_StretchUpdateListList](heap, &result, heap.call(func() status {
+		return C.shards_try_plan_queue(heap.c, &c.layout, writeSlice(writes), spansOf(parity), &result)
+	}))
+	if err != nil {
+		return err
+	}
 
-// runUpdates runs each data shard's updates, each on its own stretch of the writes and the parity.
-func runUpdates(heap heap, lists *C.shards_StretchUpdateListList, writes []Write, parity [][]byte) error {
 	parts := make([][]byte, 2+len(parity))
 	for _, list := range unsafe.Slice(lists.data, lists.size) {
 		steps := unsafe.Slice(list.data, list.size)
@@ -156,18 +164,23 @@ func (c *Code) Verify(shards [][]byte, missing []int) error {
 	defer pinner.Unpin()
 	contents, addresses := lend(&pinner, shards)
 
-	return ask(func(heap heap, result *C.shards_VerdictOrProblem) status {
-		return C.shards_try_verify(heap.c, &c.layout, contents, addresses, intSlice(missing), result)
-	}, func(_ heap, verdict *C.shards_Verdict) error {
-		switch verdict.kind {
-		case C.shards_Verdict_consistent:
-			return nil
-		case C.shards_Verdict_corrupt: // This case holds the culprit's number, as one byte.
-			return &CorruptError{Shard: int(*held[C.uint8_t](&verdict.anon0))}
-		default:
-			return ErrInconsistent
-		}
-	})
+	heap := newHeap()
+	defer heap.free()
+	var result C.shards_VerdictOrProblem
+	verdict, err := answer[C.shards_Verdict](heap, &result, heap.call(func() status {
+		return C.shards_try_verify(heap.c, &c.layout, contents, addresses, intSlice(missing), &result)
+	}))
+	if err != nil {
+		return err
+	}
+	switch verdict.kind {
+	case C.shards_Verdict_consistent:
+		return nil
+	case C.shards_Verdict_corrupt: // This case holds the culprit's number, as one byte.
+		return &CorruptError{Shard: int(*held[C.uint8_t](&verdict.anon0))}
+	default:
+		return ErrInconsistent
+	}
 }
 
 // A Run is Count sectors of one shard, starting with the one numbered First.
@@ -191,29 +204,33 @@ type RebuiltRun struct {
 // of sectors is judged by itself. Its lost sectors are rebuilt, and so is one corrupt sector if the
 // row has two or more spares. If any row can't be mended, Repair writes nothing, and returns an
 // *UnmendableError.
-func (c *Code) Repair(shards [][]byte, sectorSize int, missing []int, unreadable []Run) (report []RebuiltRun, err error) {
+func (c *Code) Repair(shards [][]byte, sectorSize int, missing []int, unreadable []Run) ([]RebuiltRun, error) {
 	var pinner runtime.Pinner
 	defer pinner.Unpin()
 	contents, addresses := lend(&pinner, shards)
 
-	err = ask(func(heap heap, result *C.shards_OutcomeOrProblem) status {
+	heap := newHeap()
+	defer heap.free()
+	var result C.shards_OutcomeOrProblem
+	outcome, err := answer[C.shards_Outcome](heap, &result, heap.call(func() status {
 		return C.shards_try_plan_repair(heap.c, &c.layout, contents, addresses, C.int64_t(sectorSize),
-			intSlice(missing), runSlice(unreadable), result)
-	}, func(heap heap, outcome *C.shards_Outcome) error {
-		if outcome.kind == C.shards_Outcome_refuse {
-			return unmendable(held[C.shards_StretchReasonList](&outcome.anon0))
+			intSlice(missing), runSlice(unreadable), &result)
+	}))
+	if err != nil {
+		return nil, err
+	}
+	if outcome.kind == C.shards_Outcome_refuse {
+		return nil, unmendable(held[C.shards_StretchReasonList](&outcome.anon0))
+	}
+
+	mending := held[C.shards_Mending](&outcome.anon0)
+	steps := unsafe.Slice(mending.steps.data, mending.steps.size)
+	for i := range steps {
+		if err := run(heap, &steps[i].value, shards, steps[i].start, steps[i].end); err != nil {
+			return nil, err
 		}
-		mending := held[C.shards_Mending](&outcome.anon0)
-		steps := unsafe.Slice(mending.steps.data, mending.steps.size)
-		for i := range steps {
-			if err := run(heap, &steps[i].value, shards, steps[i].start, steps[i].end); err != nil {
-				return err
-			}
-		}
-		report = reportOf(mending)
-		return nil
-	})
-	return report, err
+	}
+	return reportOf(mending), nil
 }
 
 func reportOf(mending *C.shards_Mending) (report []RebuiltRun) {
@@ -242,11 +259,14 @@ func unmendable(list *C.shards_StretchReasonList) error {
 
 // planAndRun has the library plan a job from where the buffers lie, and runs it unless it's refused.
 func planAndRun(buffers [][]byte, makePlan func(heap, C.shards_SpanSlice, *C.shards_PlanOrProblem) status) error {
-	return ask(func(heap heap, result *C.shards_PlanOrProblem) status {
-		return makePlan(heap, spansOf(buffers), result)
-	}, func(heap heap, plan *C.shards_Plan) error {
-		return run(heap, plan, buffers, 0, plan.size)
-	})
+	heap := newHeap()
+	defer heap.free()
+	var result C.shards_PlanOrProblem
+	plan, err := answer[C.shards_Plan](heap, &result, heap.call(func() status { return makePlan(heap, spansOf(buffers), &result) }))
+	if err != nil {
+		return err
+	}
+	return run(heap, plan, buffers, 0, plan.size)
 }
 
 // run lends the library the bytes from:to of the plan's targets, a tile at a time and four at a time.
@@ -280,25 +300,23 @@ func run(heap heap, plan *C.shards_Plan, buffers [][]byte, from, to C.int64_t) e
 	return nil
 }
 
-// ask has `try` make a call that the library may refuse, on a new heap. A stop or a refusal becomes an
-// error. Otherwise `use` is given the value, which is freed with the heap when `use` returns.
+// answer returns the value that a call has put in its result, which lasts as long as the heap. If the
+// call stopped or was refused, it returns that error instead.
 //
 // Result must be the header's type for a Value or a Problem, as shards_PlanOrProblem is for shards_Plan.
-func ask[Result, Value any](try func(heap, *Result) status, use func(heap, *Value) error) error {
-	heap := newHeap()
-	defer heap.free()
-	var result Result
-	if err := heap.call(func() status { return try(heap, &result) }); err != nil {
-		return err
+// The caller owns the heap and makes the call, since each frame around a call into C slows a small job.
+func answer[Value, Result any](heap heap, result *Result, stopped error) (*Value, error) {
+	if stopped != nil {
+		return nil, stopped
 	}
 
 	// Every such type has the same two kinds, and its union in the same place, so the smallest can stand
 	// for them all.
-	either := (*C.shards_LayoutOrProblem)(unsafe.Pointer(&result))
+	either := (*C.shards_LayoutOrProblem)(unsafe.Pointer(result))
 	if either.kind == C.shards_LayoutOrProblem_failed {
-		return refusal(heap, held[C.shards_Problem](&either.anon0))
+		return nil, refusal(heap, held[C.shards_Problem](&either.anon0))
 	}
-	return use(heap, held[Value](&either.anon0))
+	return held[Value](&either.anon0), nil
 }
 
 // held returns what a variant's case holds. In C, a variant is a kind and a nameless union, which cgo
